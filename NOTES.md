@@ -1,0 +1,21 @@
+# Notes
+
+## Open questions about the spec
+- **Is an item good on the date that's printed on it?** We take it to be good through that day. So
+  an item that's dated the day of the next visit may wait for that visit.
+- **At what hour does the driver come?** The spec doesn't say, so we count on no sales for the rest
+  of the day of the visit. An item that's dated today is always pulled.
+- **Can the driver pull an item from the middle of a spiral?** We assume so, and that the others
+  close up and keep their order. The driver never rearranges them.
+- **Do spirals share fresh stock?** The spec gives it for one spiral, so each has its own.
+
+## Rules that must always hold
+1. At the expected sales rate, nothing expires in a spiral before the next visit. That includes an
+   older item that now has fresh ones in front of it.
+2. A spiral never holds more than its capacity.
+3. Every item that was in the spiral is either kept or pulled, and the kept ones stay in order.
+   Fresh ones go in only at the end that the driver loads.
+4. Every fresh item is either added or left over. The plan never adds one that the driver lacks.
+5. A fresh item is added only if it's expected to sell before it expires.
+6. Nothing is thrown away or left unfilled for no reason: no other safe plan costs less in pulled
+   items and missed sales.
