@@ -1,0 +1,52 @@
+// Predicts whether an item will sell before it expires, from its place in the spiral.
+//
+// Places count from 1, at the front. An item is good through the day that's printed on it. The
+// driver may come at any hour, so no sales are counted on for the rest of the day of the visit.
+import time { Date }
+
+// Items sold in a day, such as 0.25 for one every four days.
+pub type DailySales = Decimal(6) where 0 <= it
+
+const units_per_sale = 1_000_000
+
+pub data Visit { today: Date, next: Date } where today < next, "the next visit must be after today"
+
+pub data Forecast { visit: Visit, daily_sales: DailySales }
+
+// What's expected to become of an item, if it's left where it is.
+pub type Outlook =
+  | sells   // It sells before it expires.
+  | waits   // It's too far back to sell in time, but is still good at the next visit.
+  | spoils  // It expires in the spiral before the next visit.
+
+// Says whether the item at `place` has been sold by the end of a day, given by its day number.
+pub spec fn Forecast.is_sold_by(self, place: Int, day: Int) -> Bool {
+  days_of_sales = max(day - @visit.today.day_number(), 0)
+  place * 1_000_000 <= @daily_sales.units * days_of_sales
+}
+
+// Says whether an item is sold by the end of its last good day, or lasts until the next visit.
+pub spec fn Forecast.is_safe(self, place: Int, expires: Date) -> Bool {
+  @is_sold_by(place, expires.day_number()) or expires.day_number() >= @visit.next.day_number()
+}
+
+// Returns the whole number of sales from tomorrow through `date`, if the spiral never runs empty.
+pub fn Forecast.sales_through(self, date: Date) -> i128 {
+  claim result >= 0
+  claim every place: Int { (place <= result) == @is_sold_by(place, date.day_number()) }
+
+  days = time.days_between(@visit.today, date)
+  if days <= 0 { return 0 }
+  i128(@daily_sales.units) * days / units_per_sale
+}
+
+// Returns the number of items that it takes not to miss a sale through the day of the next visit.
+pub fn Forecast.demand(self) -> i128 { @sales_through(@visit.next) }
+
+pub fn Forecast.outlook(self, place: Int, expires: Date) -> Outlook {
+  claim (result == :sells) == @is_sold_by(place, expires.day_number())
+  claim (result != :spoils) == @is_safe(place, expires)
+
+  if place <= @sales_through(expires) { return :sells }
+  if time.days_between(@visit.next, expires) >= 0 { :waits } else { :spoils }
+}

@@ -1,0 +1,33 @@
+import ./samples { day, weekly }
+
+test "an item sells if its turn comes by the end of its last good day" {
+  expect weekly(2).outlook(6, day(3)) == :sells
+  expect weekly(2).outlook(7, day(3)) == :spoils
+}
+
+test "part of a sale isn't counted on" {
+  expect weekly(0.5).outlook(1, day(1)) == :spoils
+  expect weekly(0.5).outlook(1, day(2)) == :sells
+  expect weekly(0.5).demand() == 3
+  expect weekly(0.1).outlook(3, day(30)) == :sells
+  expect weekly(0.333333).outlook(1, day(3)) == :spoils
+}
+
+test "an item that's dated today or earlier never sells, however fast sales are" {
+  expect weekly(1000).outlook(1, day(each(0, -1, -400))) == :spoils
+}
+
+test "an item that won't sell may wait if it's still good on the day of the next visit" {
+  expect weekly(0).outlook(1, day(6)) == :spoils
+  expect weekly(0).outlook(1, day(7)) == :waits
+  expect weekly(1).outlook(9, day(8)) == :waits
+}
+
+test "the highest rate over the longest time doesn't overflow" {
+  first = Date.of(0, 1, 1) else panic("that's a date")
+  last = Date.of(9999, 12, 31) else panic("that's a date")
+  visit = Visit { today: first, next: last }
+  forecast = Forecast { visit, daily_sales: DailySales.units(Int.max_value()) }
+  expect forecast.demand() > Int.max_value()
+  expect forecast.outlook(Int.max_value(), last) == :sells
+}

@@ -1,0 +1,15 @@
+// Short ways to write dates and forecasts in tests. Days are counted from the visit, which is
+// day 0.
+import time { Date }
+import ./forecast { DailySales, Forecast, Visit }
+
+pub fn day(number: Int) -> Date {
+  today = Date.of(2027, 1, 6) else panic("that's a date")
+  today.plus_days(number) else panic("tests stay near today")
+}
+
+pub fn visit_again_in(days: Int) -> Visit { Visit { today: day(0), next: day(days) } }
+
+pub fn weekly(daily_sales: DailySales) -> Forecast {
+  Forecast { visit: visit_again_in(7), daily_sales }
+}
