@@ -1,0 +1,51 @@
+// Decides which of the items that are already in a spiral have to come out.
+import time { Date }
+import ./forecast { Forecast }
+
+pub type Reason =
+  | expired   // It's already past its date.
+  | too_slow  // It would expire unsold before the next visit, even with no refill.
+  | delayed   // It was safe, until fresh items were to go in front of it.
+
+pub type Verdict = keep | pull(Reason)
+
+// An item that the driver finds in the spiral, and what to do with it.
+pub data Finding { expires: Date, verdict: Verdict }
+
+// Returns the dates of the items that stay, from front to back.
+pub fn kept(findings: [Finding]) -> List<Date> {
+  findings.filter(finding => finding.verdict == :keep).map(finding => finding.expires)
+}
+
+// Judges `items`, which run from front to back, given that `fresh_ahead` new ones will go in front
+// of them. Pulling an item moves the rest forward, which may save them.
+pub fn inspect(items: [Date], fresh_ahead: Size, forecast: Forecast) -> List<Finding> {
+  claim result.map(finding => finding.expires) == items
+  claim every at, expires in kept(result) { forecast.is_safe(fresh_ahead + at + 1, expires) }
+
+  var findings = List<Finding>(), kept_so_far = 0, kept_with_no_refill = 0
+  for at, expires in items {
+    invariant findings.map(finding => finding.expires) == items[..at]
+    invariant kept_so_far == kept(findings).size
+    invariant every i, date in kept(findings) { forecast.is_safe(fresh_ahead + i + 1, date) }
+
+    was_safe = forecast.outlook(kept_with_no_refill + 1, expires) != :spoils
+    is_safe = forecast.outlook(fresh_ahead + kept_so_far + 1, expires) != :spoils
+    if was_safe { kept_with_no_refill += 1 }
+    if is_safe { kept_so_far += 1 }
+
+    verdict: Verdict = if is_safe {
+      :keep
+    } else if was_safe {
+      :pull(:delayed)
+    } else if expires < forecast.visit.today {
+      :pull(:expired)
+    } else {
+      :pull(:too_slow)
+    }
+
+    findings.push(Finding { expires, verdict })
+  }
+
+  findings
+}

@@ -1,0 +1,31 @@
+import ./samples { day, weekly }
+
+// Judges items that expire on these days, at one sale a day.
+fn verdicts(days: [Int], fresh_ahead: Size = 0) -> List<Verdict> {
+  inspect(days.map(day), fresh_ahead, weekly(1)).map(finding => finding.verdict)
+}
+
+expect verdicts([]) == []
+expect verdicts([1, 2, 3]) == [:keep, :keep, :keep]
+expect verdicts([-1, 0, 1]) == [:pull(:expired), :pull(:too_slow), :keep]
+
+test "a short-dated item behind long-dated ones is pulled" {
+  expect verdicts([30, 30, 2, 3]) == [:keep, :keep, :pull(:too_slow), :keep]
+}
+
+test "pulling one item saves those behind it" {
+  expect verdicts([1, 1, 2, 3]) == [:keep, :pull(:too_slow), :keep, :keep]
+}
+
+test "fresh items in front make a safe item unsafe" {
+  expect verdicts([3, 3, 3], fresh_ahead: 1) == [:keep, :keep, :pull(:delayed)]
+  expect verdicts([1, 2, 3], fresh_ahead: 2) == [:pull(:delayed), :pull(:delayed), :keep]
+}
+
+test "the refill isn't blamed for an item that would have been pulled anyway" {
+  expect verdicts([1, 1], fresh_ahead: 1) == [:pull(:delayed), :pull(:too_slow)]
+}
+
+test "no delay spoils an item that lasts until the next visit" {
+  expect verdicts([6, 7], fresh_ahead: 50) == [:pull(:delayed), :keep]
+}
