@@ -2,6 +2,7 @@
 // day 0.
 import time { Date }
 import ./forecast { DailySales, Forecast, Visit }
+import ./stock { Count, Lot }
 
 pub fn day(number: Int) -> Date {
   today = Date.of(2027, 1, 6) else panic("that's a date")
@@ -13,3 +14,5 @@ pub fn visit_again_in(days: Int) -> Visit { Visit { today: day(0), next: day(day
 pub fn weekly(daily_sales: DailySales) -> Forecast {
   Forecast { visit: visit_again_in(7), daily_sales }
 }
+
+pub fn lot(count: Count, expires: Int) -> Lot { Lot { expires: day(expires), count } }
