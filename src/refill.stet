@@ -5,27 +5,55 @@ import ./inspection { Finding, inspect, kept }
 import ./stock { Lot, count_dated, select }
 
 pub type Capacity = Size where 1 <= it
+pub type End = front | back
 
 // `items` holds each item's expiration date, from front to back.
-pub data Spiral { capacity: Capacity, items: List<Date> }
+pub data Spiral { capacity: Capacity, load_end: End, items: List<Date> }
   where items.size <= capacity, "has more items than its capacity"
+
+pub type Cost = Int where 0 <= it
+
+// How waste is weighed against running empty. Any unit will do, since only the ratio matters.
+pub data Costs { pulled_item: Cost = 1, missed_sale: Cost = 1 }
 
 pub data Plan {
   forecast: Forecast,
+  load_end: End,
   findings: List<Finding>,  // one for each item that was in the spiral, from front to back
   added: List<Date>,        // the fresh items to load, from front to back
   leftover: List<Lot>,      // the fresh stock that stays with the driver
 }
 
 // Returns what's in the spiral when the driver leaves, from front to back.
-pub fn Plan.contents(self) -> List<Date> { kept(@findings) + @added }
+pub fn Plan.contents(self) -> List<Date> {
+  match @load_end {
+    :front => @added + kept(@findings)
+    :back => kept(@findings) + @added
+  }
+}
 
-pub fn Plan.pulled_count(self) -> Size { @findings.count(finding => finding.verdict != :keep) }
+pub fn Plan.pulled_count(self) -> Size {
+  claim result + kept(@findings).size == @findings.size
+
+  @findings.count(finding => finding.verdict != :keep)
+}
 
 // Returns how many sales an empty spiral is expected to miss, through the day of the next visit.
 pub fn Plan.missed_sales(self) -> i128 { max(@forecast.demand() - @contents().size, 0) }
 
-pub fn plan(spiral: Spiral, stock: [Lot], forecast: Forecast) -> Plan {
+// Returns how many items last until the next visit, but are too far back to sell before their date.
+pub fn Plan.at_risk_count(self) -> Size {
+  var count = 0
+  for at, expires in @contents() {
+    if @forecast.outlook(at + 1, expires) == :waits { count += 1 }
+  }
+
+  count
+}
+
+// Returns the safe plan that costs least. Of those, it's the one that pulls fewest items, then puts
+// fewest at risk, and then adds most. So it loads spare items only where they cause no waste.
+pub fn plan(spiral: Spiral, stock: [Lot], forecast: Forecast, costs: Costs = Costs {}) -> Plan {
   // Every item either sells by its date, or is still good at the next visit.
   claim every at, expires in result.contents() { forecast.is_safe(at + 1, expires) }
 
@@ -34,18 +62,71 @@ pub fn plan(spiral: Spiral, stock: [Lot], forecast: Forecast) -> Plan {
 
   // Every old item is kept or pulled, and every fresh one is added or left over.
   claim result.findings.map(finding => finding.expires) == spiral.items
-  claim result.contents().size + result.pulled_count() == spiral.items.size + result.added.size
+  claim if result.contents() returns contents {
+    contents.size + result.pulled_count() == spiral.items.size + result.added.size
+  }
+
   claim every date: Date {
     result.added.count(each => each == date) + count_dated(result.leftover, date)
       == count_dated(stock, date)
   }
 
-  // Fresh items at the back delay nothing, so there's no choice to make: pulling one more old item
-  // would make room for one fresh item at most.
+  // Fresh items go in at the driver's end, and only where they'll sell in time.
+  claim result.load_end == spiral.load_end
+  claim every at, expires in result.added {
+    ahead = if spiral.load_end == :front { 0 } else { kept(result.findings).size }
+    forecast.is_sold_by(ahead + at + 1, expires.day_number())
+  }
+
+  match spiral.load_end {
+    :front => plan_front(spiral, stock, forecast, costs)
+    :back => plan_back(spiral, stock, forecast)
+  }
+}
+
+// Fresh items at the back delay nothing, so there's no choice to make: pulling one more old item
+// would make room for one fresh item at most.
+fn plan_back(spiral: Spiral, stock: [Lot], forecast: Forecast) -> Plan {
   findings = inspect(spiral.items, 0, forecast)
   ahead = kept(findings).size
   fresh = select(stock, ahead, spiral.capacity - ahead, forecast)
-  Plan { forecast, findings, added: fresh.added, leftover: fresh.leftover }
+  Plan { forecast, load_end: :back, findings, added: fresh.added, leftover: fresh.leftover }
+}
+
+// Each fresh item in front may cost an old one, so this tries every number of them.
+fn plan_front(spiral: Spiral, stock: [Lot], forecast: Forecast, costs: Costs) -> Plan {
+  var best_count: Size = 0, best_rank = add_in_front(spiral, stock, 0, forecast).rank(costs)
+  for count in 1..spiral.capacity + 1 {
+    invariant add_in_front(spiral, stock, best_count, forecast).contents().size <= spiral.capacity
+
+    candidate = add_in_front(spiral, stock, count, forecast)
+
+    // Either the usable stock has run out, or the last candidate already filled the spiral.
+    if candidate.added.size < count or candidate.contents().size > spiral.capacity { break }
+
+    rank = candidate.rank(costs)
+    if rank < best_rank {
+      best_count = count
+      best_rank = rank
+    }
+  }
+
+  add_in_front(spiral, stock, best_count, forecast)
+}
+
+// Puts up to `count` fresh items in front, and judges the old ones again behind them.
+fn add_in_front(spiral: Spiral, stock: [Lot], count: Size, forecast: Forecast) -> Plan {
+  fresh = select(stock, 0, count, forecast)
+  findings = inspect(spiral.items, fresh.added.size, forecast)
+  Plan { forecast, load_end: :front, findings, added: fresh.added, leftover: fresh.leftover }
+}
+
+// A lower rank is better.
+fn Plan.rank(self, costs: Costs) -> (i128, Size, Size, Int) {
+  // Crediting the sales made ranks plans as charging for those missed would, and can't overflow.
+  sales = min(@forecast.demand(), @contents().size)
+  cost = i128(costs.pulled_item) * @pulled_count() - sales * costs.missed_sale
+  (cost, @pulled_count(), @at_risk_count(), -@added.size)
 }
 
 // The harm that a plan must rule out, stated day by day and without the planner's rule: an item
@@ -54,10 +135,11 @@ pub proof fn nothing_expires_in_the_spiral(
   spiral: Spiral,
   stock: [Lot],
   forecast: Forecast,
+  costs: Costs,
   day: Int,
 ) {
   require forecast.visit.today.day_number() <= day <= forecast.visit.next.day_number()
-  claim every at, expires in plan(spiral, stock, forecast).contents() {
+  claim every at, expires in plan(spiral, stock, forecast, costs).contents() {
     forecast.is_sold_by(at + 1, day - 1) or expires.day_number() >= day
   }
 }

@@ -1,7 +1,12 @@
+import ./forecast { DailySales }
 import ./samples { day, lot, weekly }
 
 fn loaded_at_back(capacity: Capacity, days: [Int]) -> Spiral {
-  Spiral { capacity, items: days.map(day) }
+  Spiral { capacity, load_end: :back, items: days.map(day) }
+}
+
+fn loaded_in_front(capacity: Capacity, days: [Int]) -> Spiral {
+  Spiral { capacity, load_end: :front, items: days.map(day) }
 }
 
 test "fresh items go behind the kept ones, and take the room of those pulled" {
@@ -28,4 +33,46 @@ test "a product that doesn't sell gets no refill" {
   result = plan(loaded_at_back(4, [6, 7]), [lot(9, expires: 900)], weekly(0))
   expect result.contents() == [day(7)]
   expect result.missed_sales() == 0
+}
+
+test "an old item is pulled if the refill that delays it saves more than it costs" {
+  result = plan(loaded_in_front(8, [2]), [lot(20, expires: 30)], weekly(1))
+  expect result.findings == [Finding { expires: day(2), verdict: :pull(:delayed) }]
+  expect result.added.size == 8
+}
+
+test "six good items aren't thrown away to save one sale, unless waste is cheap" {
+  spiral = loaded_in_front(8, [6, 6, 6, 6, 6, 6])
+  stock = [lot(20, expires: 30)]
+
+  thrifty = plan(spiral, stock, weekly(1))
+  expect (thrifty.pulled_count(), thrifty.added.size, thrifty.missed_sales()) == (0, 0, 1)
+
+  eager = plan(spiral, stock, weekly(1), Costs { missed_sale: 7 })
+  expect (eager.pulled_count(), eager.added.size, eager.missed_sales()) == (6, 8, 0)
+}
+
+test "when the costs tie, the old items stay" {
+  spiral = loaded_in_front(8, [6, 6, 6, 6, 6, 6])
+  result = plan(spiral, [lot(20, expires: 30)], weekly(1), Costs { missed_sale: 6 })
+  expect result.pulled_count() == 0
+}
+
+test "spare items go in front only while the old ones still sell in time" {
+  result = plan(loaded_in_front(20, [10, 10]), [lot(20, expires: 30)], weekly(1))
+  expect result.added.size == 8
+  expect result.at_risk_count() == 0
+}
+
+test "a full spiral of good items is left alone" {
+  result = plan(loaded_in_front(2, [8, 8]), [lot(20, expires: 900)], weekly(each(0.1, 5)))
+  expect result.contents() == [day(8), day(8)]
+}
+
+test "the largest capacity, rate and costs don't overflow" {
+  most = Int.max_value()
+  forecast = weekly(DailySales.units(most))
+  costs = Costs { pulled_item: most, missed_sale: most }
+  result = plan(loaded_in_front(1 << 56, [0, 1]), [lot(3, expires: 2)], forecast, costs)
+  expect result.contents() == [2, 2, 2, 1].map(day)
 }
