@@ -1,0 +1,67 @@
+import ./samples { day, lot, visit_again_in, weekly }
+
+const entry = """
+  \{"name": "A1", "capacity": 2, "daily_sales": 1.5, "load_end": "front",
+   "items": ["2027-01-08", "2027-01-07"], "fresh": [\{"expires": "2027-01-16", "count": 3}],
+   "costs": \{"pulled_item": 4}}
+  """
+
+fn file_with(spirals: Str) -> Text {
+  `{"today": "2027-01-06", "next_visit": "2027-01-13", "spirals": [` + spirals + "]}"
+}
+
+// Returns the message for the sample file, once `part` is replaced.
+fn complaint(part: Str, replacement: Str) -> Text {
+  _ = read(file_with(entry).replace(part, replacement)) catch e { return "{e}" }
+  "accepted"
+}
+
+test "every field is read" {
+  slot = Slot {
+    name: "A1",
+    spiral: Spiral { capacity: 2, load_end: :front, items: [day(2), day(1)] },
+    stock: [lot(3, expires: 10)],
+    forecast: weekly(1.5),
+    costs: Costs { pulled_item: 4, missed_sale: 1 },
+  }
+
+  expect read(file_with(entry)) == Machine { visit: visit_again_in(7), slots: [slot] }
+}
+
+test "fresh stock and costs may be left out" {
+  bare = `{"name": "B", "capacity": 1, "daily_sales": 0, "load_end": "back", "items": []}`
+  slot = read(file_with(bare)).slots[0]
+  expect slot.stock.is_empty() and slot.costs == Costs {}
+}
+
+test "two spirals can't share a name" {
+  expect read(file_with("{entry}, {entry}")) fails RepeatedName { name: "A1" }
+}
+
+expect complaint("2027-01-13", "2027-01-06") == `next_visit must be after today`
+
+expect complaint(`"capacity": 2`, `"capacity": 1`)
+  == `"spirals[0]": has more items than its capacity`
+
+expect complaint(`"capacity": 2`, `"capacity": 0`) == `"spirals[0].capacity": must be at least 1`
+expect complaint("1.5", "-1") == `"spirals[0].daily_sales": must be at least 0`
+
+expect complaint("1.5", "0.1428571")
+  == `"spirals[0].daily_sales": must have at most 6 digits after the point`
+
+expect complaint("front", "top") == `"spirals[0].load_end": must be front or back`
+
+expect complaint("2027-01-08", "2027-02-30")
+  == `"spirals[0].items[0]": must be a date, such as 2026-01-02`
+
+expect complaint(`"count": 3`, `"count": -3`) == `"spirals[0].fresh[0].count": must be at least 0`
+
+expect complaint(`"pulled_item": 4`, `"pulled_item": -4`)
+  == `"spirals[0].costs.pulled_item": must be at least 0`
+
+expect complaint("A1", " ") == `"spirals[0].name": can't be blank`
+
+expect complaint(`"fresh"`, `"frehs"`)
+  == `"spirals[0]": line 2: frehs isn't allowed here. Did you mean fresh?`
+
+expect complaint(`"items": ["2027-01-08", "2027-01-07"],`, "") == `"spirals[0].items": is needed`
