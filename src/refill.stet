@@ -32,6 +32,15 @@ pub fn Plan.contents(self) -> List<Date> {
   }
 }
 
+// Returns the fresh items in the order that the driver puts them in. At the front, the first one in
+// ends up deepest.
+pub fn Plan.loading_order(self) -> List<Date> {
+  match @load_end {
+    :front => @added.reversed()
+    :back => @added
+  }
+}
+
 pub fn Plan.pulled_count(self) -> Size {
   claim result + kept(@findings).size == @findings.size
 

@@ -1,0 +1,77 @@
+// Words a machine's plan for the driver.
+import printf
+import time { Date }
+import ./inspection { Reason }
+import ./machine { Machine, Slot }
+import ./refill { Plan }
+
+table explain(reason: Reason) -> Str {
+  :expired  => "already expired"
+  :too_slow => "won't sell in time"
+  :delayed  => "won't sell in time behind the refill"
+}
+
+// Plans every spiral, and returns the whole sheet.
+pub fn driver_sheet(machine: Machine) -> Text {
+  var sheet = "Visit on {machine.visit.today}. Next visit on {machine.visit.next}.\n"
+  sheet.add("Items are numbered from the front, before any is pulled.\n")
+
+  var pulled = 0, added = 0
+  for slot in machine.slots {
+    plan = refill.plan(slot.spiral, slot.stock, slot.forecast, slot.costs)
+    sheet.add("\n{printf.replace_control_chars(slot.name)}\n")
+    for line in instructions(plan) + outcome(slot, plan) { sheet.add("  {line}\n") }
+    pulled += plan.pulled_count()
+    added += plan.added.size
+  }
+
+  sheet + "\nIn all, pull {pulled} and add {added}.\n"
+}
+
+fn instructions(plan: Plan) -> List<Text> {
+  var lines = List<Text>()
+  for at, finding in plan.findings {
+    if finding.verdict is :pull(reason) {
+      lines.push("Pull item {at + 1}, dated {finding.expires}: {explain(reason)}.")
+    }
+  }
+
+  if not plan.added.is_empty() {
+    batches = runs(plan.loading_order()).join(", then ")
+    lines.push("Add {plan.added.size} at the {plan.load_end.name}: {batches}.")
+  }
+
+  if lines.is_empty() { lines.push("Nothing to pull or add.") }
+  lines
+}
+
+fn outcome(slot: Slot, plan: Plan) -> List<Text> {
+  contents = plan.contents()
+  kept = inspection.kept(plan.findings).size
+  var lines: List<Text> = [
+    "Found {plan.findings.size}, pull {plan.pulled_count()}, keep {kept}, add {plan.added.size}."
+      + " That leaves {contents.size} of {slot.spiral.capacity}.",
+  ]
+
+  if not contents.is_empty() { lines.push("Front to back: {runs(contents).join(", ")}.") }
+
+  missed = plan.missed_sales()
+  if missed > 0 {
+    sales = if missed == 1 { "sale" } else { "sales" }
+    lines.push("Note: expected to run empty, and miss {missed} {sales}.")
+  }
+
+  at_risk = plan.at_risk_count()
+  if at_risk > 0 {
+    lines.push(
+      "Note: {at_risk.with_noun("item")} will last until the next visit, but may not sell."
+    )
+  }
+
+  lines
+}
+
+// Groups neighbors that share a date, as in "3 x 2027-01-20".
+fn runs(dates: [Date]) -> List<Text> {
+  dates.chunks_by(date => date).map(run => "{run.size} x {run[0]}")
+}
