@@ -17,17 +17,27 @@ pub fn kept(findings: [Finding]) -> List<Date> {
   findings.filter(finding => finding.verdict == :keep).map(finding => finding.expires)
 }
 
+// Says that each pulled item would have spoiled, behind the fresh and kept items in front of it.
+pub spec fn pulls_only_unsafe(findings: [Finding], fresh_ahead: Int, forecast: Forecast) -> Bool {
+  every at, finding in findings {
+    place = fresh_ahead + findings[..at].count(each => each.verdict == :keep) + 1
+    finding.verdict == :keep or not forecast.is_safe(place, finding.expires)
+  }
+}
+
 // Judges `items`, which run from front to back, given that `fresh_ahead` new ones will go in front
 // of them. Pulling an item moves the rest forward, which may save them.
 pub fn inspect(items: [Date], fresh_ahead: Size, forecast: Forecast) -> List<Finding> {
   claim result.map(finding => finding.expires) == items
   claim every at, expires in kept(result) { forecast.is_safe(fresh_ahead + at + 1, expires) }
+  claim pulls_only_unsafe(result, fresh_ahead, forecast)
 
   var findings = List<Finding>(), kept_so_far = 0, kept_with_no_refill = 0
   for at, expires in items {
     invariant findings.map(finding => finding.expires) == items[..at]
     invariant kept_so_far == kept(findings).size
     invariant every i, date in kept(findings) { forecast.is_safe(fresh_ahead + i + 1, date) }
+    invariant pulls_only_unsafe(findings, fresh_ahead, forecast)
 
     was_safe = forecast.outlook(kept_with_no_refill + 1, expires) != :spoils
     is_safe = forecast.outlook(fresh_ahead + kept_so_far + 1, expires) != :spoils

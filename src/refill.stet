@@ -1,7 +1,7 @@
 // Plans one visit to one spiral: what to pull, and what to add. This is the library's entry point.
 import time { Date }
 import ./forecast { Forecast }
-import ./inspection { Finding, inspect, kept }
+import ./inspection { Finding, inspect, kept, pulls_only_unsafe }
 import ./stock { Lot, count_dated, select }
 
 pub type Capacity = Size where 1 <= it
@@ -66,6 +66,12 @@ pub fn plan(spiral: Spiral, stock: [Lot], forecast: Forecast, costs: Costs = Cos
   // Every item either sells by its date, or is still good at the next visit.
   claim every at, expires in result.contents() { forecast.is_safe(at + 1, expires) }
 
+  // An item is pulled only if it would otherwise spoil.
+  claim match spiral.load_end {
+    :front => pulls_only_unsafe(result.findings, result.added.size, forecast)
+    :back => pulls_only_unsafe(result.findings, 0, forecast)
+  }
+
   // The spiral isn't overfilled.
   claim result.contents().size <= spiral.capacity
 
@@ -81,7 +87,7 @@ pub fn plan(spiral: Spiral, stock: [Lot], forecast: Forecast, costs: Costs = Cos
   }
 
   // Fresh items go in at the driver's end, and only where they'll sell in time.
-  claim result.load_end == spiral.load_end
+  claim result.load_end == spiral.load_end and result.forecast == forecast
   claim every at, expires in result.added {
     ahead = if spiral.load_end == :front { 0 } else { kept(result.findings).size }
     forecast.is_sold_by(ahead + at + 1, expires.day_number())
