@@ -40,13 +40,27 @@ fn World.play(self, contents: [Int]) -> Int? {
   missed
 }
 
-// Returns the cost and the number of items pulled, or none if these contents aren't allowed.
-fn World.score(self, kept: [Int], added: [Int]) -> (Int, Int)? {
+// Counts the items whose turn wouldn't come by their date, if sales went on with no more visits.
+fn World.at_risk(self, contents: [Int]) -> Int {
+  var count = 0
+  for ahead, expires in contents {
+    if expires * @quarter_sales_a_day < (ahead + 1) * 4 { count += 1 }
+  }
+
+  count
+}
+
+// A lower score is better: first the cost, then the items pulled, at risk and not added.
+type Score = (Int, Int, Int, Int)
+
+// Returns none if these contents aren't allowed.
+fn World.score(self, kept: [Int], added: [Int]) -> Score? {
   contents = if @load_end == :front { added + kept } else { kept + added }
   if contents.size > @capacity() { return none }
   missed = try @play(contents)
   pulled = @items.size - kept.size
-  (pulled * @pulled_item + missed * @missed_sale, pulled)
+  cost = pulled * @pulled_item + missed * @missed_sale
+  (cost, pulled, @at_risk(contents), @stock.size - added.size)
 }
 
 // Returns every way to leave out some items, with the rest in order.
@@ -67,7 +81,7 @@ fn arrangements(items: [Int]) -> List<List<Int>> {
   found
 }
 
-fn World.best_score(self) -> (Int, Int)? {
+fn World.best_score(self) -> Score? {
   refills = arrangements(@stock.map(expires => Int(expires)))
   subsequences(@items.map(expires => Int(expires)))
     .flat_map(kept => refills.filter_map(added => @score(kept, added)))
@@ -90,11 +104,10 @@ fn World.check(self) {
   added = result.added.map(day_number)
   expect @score(kept, added) is some(score) and score == @best_score()
   expect @play(result.contents().map(day_number)) == Int(result.missed_sales())
+  expect @at_risk(result.contents().map(day_number)) == result.at_risk_count()
 }
 
-test "no safe plan costs less, or costs the same and pulls fewer items" (world: World) {
-  world.check()
-}
+test "no safe plan has a better score" (world: World) { world.check() }
 
 test "the same holds for every spiral of three old items, around the dates that matter" {
   dates: List<Day> = [0, 1, 2, 3, 5]
