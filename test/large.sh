@@ -1,0 +1,29 @@
+#!/bin/sh
+# Runs the built program, $PROGRAM, on far more and far deeper spirals than any machine has.
+set -eu
+
+# Prints a machine of identical spirals, each half full of items that expire tomorrow. A day's
+# sales would empty a full one, so those items are safe unless the refill pushes them too far back.
+machine() {
+  awk -v spirals="$1" -v capacity="$2" -v end="$3" 'BEGIN {
+    printf "{\"today\": \"2027-01-06\", \"next_visit\": \"2027-01-13\", \"spirals\": ["
+    for (s = 1; s <= spirals; s++) {
+      printf "%s{\"name\": \"S%d\", \"load_end\": \"%s\",", (s > 1 ? "," : ""), s, end
+      printf "\"capacity\": %d, \"daily_sales\": %d, \"items\": [", capacity, capacity
+      for (i = 1; i <= capacity / 2; i++) printf "%s\"2027-01-07\"", (i > 1 ? "," : "")
+      printf "], \"fresh\": [{\"expires\": \"2027-02-01\", \"count\": 1000000000000}]}"
+    }
+    print "]}"
+  }'
+}
+
+expect_total() {
+  machine "$1" "$2" "$3" > machine.json
+  "$PROGRAM" machine.json > sheet
+  total=$(tail -n 1 sheet)
+  [ "$total" = "$4" ] || { echo "$1 x $2, $3: expected '$4', but got '$total'"; exit 1; }
+}
+
+expect_total 10000 30 front 'In all, pull 0 and add 150000.'
+expect_total 1 4000 front 'In all, pull 0 and add 2000.'
+expect_total 1 1000000 back 'In all, pull 0 and add 500000.'
