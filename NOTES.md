@@ -19,3 +19,11 @@
 5. A fresh item is added only if it's expected to sell before it expires.
 6. Nothing is thrown away or left unfilled for no reason: no other safe plan costs less in pulled
    items and missed sales.
+
+## Other rules that a user would notice
+- A spiral is left empty if no fresh item would sell in time, as when `daily_sales` is 0.
+- An item that won't sell by its date, but lasts until the next visit, stays until then. The sheet
+  has a note of how many there are.
+- Missed sales are counted through the whole day of the next visit.
+- One mistake anywhere in the file, even an unknown field, means that no plan is printed.
+- Control characters in a spiral's name are printed as U+FFFD.

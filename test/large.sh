@@ -3,7 +3,7 @@
 set -eu
 
 # Prints a machine of identical spirals, each half full of items that expire tomorrow. A day's
-# sales would empty a full one, so those items are safe unless the refill pushes them too far back.
+# sales would empty a full one, so the plan keeps them all and fills the other half.
 machine() {
   awk -v spirals="$1" -v capacity="$2" -v end="$3" 'BEGIN {
     printf "{\"today\": \"2027-01-06\", \"next_visit\": \"2027-01-13\", \"spirals\": ["
