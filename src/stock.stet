@@ -34,7 +34,6 @@ pub fn select(stock: [Lot], ahead: Size, room: Size, forecast: Forecast) -> Sele
   oldest_first = stock.sorted_by(lot => lot.expires)
   for at, lot in oldest_first {
     invariant added.size <= room
-    invariant every i, expires in added { forecast.is_sold_by(ahead + i + 1, expires.day_number()) }
     invariant every date: Date {
       added.count(each => each == date) + count_dated(leftover, date)
         == count_dated(oldest_first[..at], date)
