@@ -12,15 +12,42 @@ pub type Verdict = keep | pull(Reason)
 // An item that the driver finds in the spiral, and what to do with it.
 pub data Finding { expires: Date, verdict: Verdict }
 
+pub spec fn count_kept(findings: [Finding]) -> Int {
+  findings.count(finding => finding.verdict == :keep)
+}
+
+// Says that the kept items are in `dates` in their old order, with no gaps, behind `ahead` others.
+pub spec fn keeps_in_order(findings: [Finding], ahead: Int, dates: [Date]) -> Bool {
+  every at, finding in findings {
+    finding.verdict != :keep or dates.get(ahead + count_kept(findings[..at])) == finding.expires
+  }
+}
+
 // Returns the dates of the items that stay, from front to back.
 pub fn kept(findings: [Finding]) -> List<Date> {
+  claim result.size == count_kept(findings)
+  claim keeps_in_order(findings, 0, result)
+
+  prove every at in 0..findings.size {
+    findings == findings[..at] + [findings[at]] + findings[at + 1..]
+  }
+
+  prove every at, finding in findings {
+    if finding.verdict == :keep {
+      findings.filter(each => each.verdict == :keep).get(count_kept(findings[..at])) == finding
+    }
+  } by {
+    filter_join(findings[..at], findings[at..], each => each.verdict == :keep)
+    filter_join([finding], findings[at + 1..], each => each.verdict == :keep)
+  }
+
   findings.filter(finding => finding.verdict == :keep).map(finding => finding.expires)
 }
 
 // Says that each pulled item would have spoiled, behind the fresh and kept items in front of it.
 pub spec fn pulls_only_unsafe(findings: [Finding], fresh_ahead: Int, forecast: Forecast) -> Bool {
   every at, finding in findings {
-    place = fresh_ahead + findings[..at].count(each => each.verdict == :keep) + 1
+    place = fresh_ahead + count_kept(findings[..at]) + 1
     finding.verdict == :keep or not forecast.is_safe(place, finding.expires)
   }
 }

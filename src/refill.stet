@@ -1,7 +1,7 @@
 // Plans one visit to one spiral: what to pull, and what to add. This is the library's entry point.
 import time { Date }
 import ./forecast { Forecast }
-import ./inspection { Finding, inspect, kept, pulls_only_unsafe }
+import ./inspection { Finding, count_kept, inspect, keeps_in_order, kept, pulls_only_unsafe }
 import ./stock { Lot, count_dated, select }
 
 pub type Capacity = Size where 1 <= it
@@ -26,6 +26,13 @@ pub data Plan {
 
 // Returns what's in the spiral when the driver leaves, from front to back.
 pub fn Plan.contents(self) -> List<Date> {
+  // The other claims are about this list, so these say what's in it without calling any code.
+  claim result.size == count_kept(@findings) + @added.size
+  claim match @load_end {
+    :front => result[..@added.size] == @added and keeps_in_order(@findings, @added.size, result)
+    :back => keeps_in_order(@findings, 0, result) and result[count_kept(@findings)..] == @added
+  }
+
   match @load_end {
     :front => @added + kept(@findings)
     :back => kept(@findings) + @added
@@ -42,7 +49,7 @@ pub fn Plan.loading_order(self) -> List<Date> {
 }
 
 pub fn Plan.pulled_count(self) -> Size {
-  claim result + kept(@findings).size == @findings.size
+  claim result + count_kept(@findings) == @findings.size
 
   @findings.count(finding => finding.verdict != :keep)
 }
@@ -89,7 +96,7 @@ pub fn plan(spiral: Spiral, stock: [Lot], forecast: Forecast, costs: Costs = Cos
   // Fresh items go in at the driver's end, and only where they'll sell in time.
   claim result.load_end == spiral.load_end and result.forecast == forecast
   claim every at, expires in result.added {
-    ahead = if spiral.load_end == :front { 0 } else { kept(result.findings).size }
+    ahead = if spiral.load_end == :front { 0 } else { count_kept(result.findings) }
     forecast.is_sold_by(ahead + at + 1, expires.day_number())
   }
 
