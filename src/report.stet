@@ -1,6 +1,6 @@
 // Words a machine's plan for the driver.
 import printf
-import time { Date }
+import ./driver { Batch }
 import ./inspection { Reason }
 import ./machine { Machine, Slot }
 import ./refill { Plan }
@@ -29,16 +29,14 @@ pub fn driver_sheet(machine: Machine) -> Text {
 }
 
 fn instructions(plan: Plan) -> List<Text> {
-  var lines = List<Text>()
-  for at, finding in plan.findings {
-    if finding.verdict is :pull(reason) {
-      lines.push("Pull item {at + 1}, dated {finding.expires}: {explain(reason)}.")
-    }
-  }
+  steps = driver.steps_for(plan)
+  var lines = steps.pulls.map(pull => {
+    "Pull item {pull.number}, dated {pull.expires}: {explain(pull.reason)}."
+  })
 
-  if not plan.added.is_empty() {
-    batches = runs(plan.loading_order()).join(", then ")
-    lines.push("Add {plan.added.size} at the {plan.load_end.name}: {batches}.")
+  if not steps.batches.is_empty() {
+    order = steps.batches.map(describe).join(", then ")
+    lines.push("Add {plan.added.size} at the {steps.load_end.name}: {order}.")
   }
 
   if lines.is_empty() { lines.push("Nothing to pull or add.") }
@@ -53,7 +51,9 @@ fn outcome(slot: Slot, plan: Plan) -> List<Text> {
       + " That leaves {contents.size} of {slot.spiral.capacity}.",
   ]
 
-  if not contents.is_empty() { lines.push("Front to back: {runs(contents).join(", ")}.") }
+  if not contents.is_empty() {
+    lines.push("Front to back: {driver.batches(contents).map(describe).join(", ")}.")
+  }
 
   missed = plan.missed_sales()
   if missed > 0 {
@@ -71,7 +71,4 @@ fn outcome(slot: Slot, plan: Plan) -> List<Text> {
   lines
 }
 
-// Groups neighbors that share a date, as in "3 x 2027-01-20".
-fn runs(dates: [Date]) -> List<Text> {
-  dates.chunks_by(date => date).map(run => "{run.size} x {run[0]}")
-}
+fn describe(batch: Batch) -> Text { "{batch.count} x {batch.expires}" }
