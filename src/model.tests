@@ -1,9 +1,8 @@
-// Checks the planner against a slow model, which tries everything that a driver could do and plays
-// the sales out one day at a time. The model calls none of the library, and its dates are Ints.
-import time
-import ./forecast { DailySales, Forecast }
-import ./refill { Costs, End, Spiral, plan }
-import ./samples { day, lot, visit_again_in }
+// Checks the planner against two models, which call none of the library. One tries everything that
+// a driver could do, and so needs a small spiral. The other reaches real sizes.
+import random
+import ./refill { End }
+import ./worlds { Carton, Score, World, full_size_world, million }
 
 type Day = Int where -1 <= it <= 8
 type Price = Int where 0 <= it <= 4
@@ -12,7 +11,7 @@ type Gap = Int where 1 <= it <= 6
 type Quarters = Int where 0 <= it <= 10
 type Days = List<Day> where it.size <= 5
 
-data World {
+data SmallWorld {
   items: Days,
   free_places: Few,
   stock: Days,
@@ -21,46 +20,6 @@ data World {
   next_visit: Gap,
   pulled_item: Price,
   missed_sale: Price,
-}
-
-fn World.capacity(self) -> Int { max(@items.size + @free_places, 1) }
-
-// Returns the number of missed sales, or none if a morning finds an expired item in the spiral.
-fn World.play(self, contents: [Int]) -> Int? {
-  var sold = 0, missed = 0, quarters = 0
-  for today in 1..=@next_visit {
-    if contents[sold..].any(expires => expires < today) { return none }
-    quarters += @quarter_sales_a_day
-    while quarters >= 4 {
-      quarters -= 4
-      if sold < contents.size { sold += 1 } else { missed += 1 }
-    }
-  }
-
-  missed
-}
-
-// Counts the items whose turn wouldn't come by their date, if sales went on with no more visits.
-fn World.at_risk(self, contents: [Int]) -> Int {
-  var count = 0
-  for ahead, expires in contents {
-    if expires * @quarter_sales_a_day < (ahead + 1) * 4 { count += 1 }
-  }
-
-  count
-}
-
-// A lower score is better: first the cost, then the items pulled, at risk and not added.
-type Score = (Int, Int, Int, Int)
-
-// Returns none if these contents aren't allowed.
-fn World.score(self, kept: [Int], added: [Int]) -> Score? {
-  contents = if @load_end == :front { added + kept } else { kept + added }
-  if contents.size > @capacity() { return none }
-  missed = try @play(contents)
-  pulled = @items.size - kept.size
-  cost = pulled * @pulled_item + missed * @missed_sale
-  (cost, pulled, @at_risk(contents), @stock.size - added.size)
 }
 
 // Returns every way to leave out some items, with the rest in order.
@@ -81,33 +40,27 @@ fn arrangements(items: [Int]) -> List<List<Int>> {
   found
 }
 
-fn World.best_score(self) -> Score? {
-  refills = arrangements(@stock.map(expires => Int(expires)))
-  subsequences(@items.map(expires => Int(expires)))
-    .flat_map(kept => refills.filter_map(added => @score(kept, added)))
-    .min()
-}
-
-fn day_number(date: time.Date) -> Int { time.days_between(day(0), date) }
-
-fn World.check(self) {
-  spiral = Spiral { capacity: @capacity(), load_end: @load_end, items: @items.map(n => day(n)) }
-  forecast = Forecast {
-    visit: visit_again_in(@next_visit),
-    daily_sales: DailySales.units(@quarter_sales_a_day * 250_000),
+fn SmallWorld.check(self) {
+  world = World {
+    capacity: max(@items.size + @free_places, 1),
+    items: @items.map(expires => Int(expires)),
+    stock: @stock.map(expires => Carton { expires, count: 1 }),
+    load_end: @load_end,
+    sales_in_a_million_days: @quarter_sales_a_day * million / 4,
+    next_visit: @next_visit,
+    pulled_item: @pulled_item,
+    missed_sale: @missed_sale,
   }
 
-  costs = Costs { pulled_item: @pulled_item, missed_sale: @missed_sale }
-  result = plan(spiral, @stock.map(expires => lot(1, expires)), forecast, costs)
-
-  kept = result.findings.filter(each => each.verdict == :keep).map(each => day_number(each.expires))
-  added = result.added.map(day_number)
-  expect @score(kept, added) is some(score) and score == @best_score()
-  expect @play(result.contents().map(day_number)) == Int(result.missed_sales())
-  expect @at_risk(result.contents().map(day_number)) == result.at_risk_count()
+  refills = arrangements(@stock.map(expires => Int(expires)))
+  best_score = subsequences(world.items)
+    .flat_map(kept => refills.filter_map(added => world.score(kept, added)))
+    .min()
+  world.check(best_score)
+  expect best_score_by_rows(world) == best_score
 }
 
-test "no safe plan has a better score" (world: World) { world.check() }
+test "no safe plan has a better score" (world: SmallWorld) { world.check() }
 
 test "the same holds for every spiral of three old items, around the dates that matter" {
   dates: List<Day> = [0, 1, 2, 3, 5]
@@ -116,7 +69,7 @@ test "the same holds for every spiral of three old items, around the dates that 
   pulled_item = each(0, 1, 3)
   for code in 0..125 {
     items = [dates[code % 5], dates[code / 5 % 5], dates[code / 25]]
-    world = World {
+    world = SmallWorld {
       items,
       free_places: 2,
       stock: [8, 2, 8, 4],
@@ -129,4 +82,96 @@ test "the same holds for every spiral of three old items, around the dates that 
 
     world.check()
   }
+}
+
+// The second model builds rows of items a place at a time. Of two safe rows with the same length
+// and the same choices left, it drops the one with more items at risk. That's its only shortcut: it
+// has no rule for which item to take, and never stops a search early.
+data Row { dates: List<Int> = [], at_risk: Int = 0 }
+
+// Returns none if the new item would spoil.
+fn extended(world: World, ahead: Int, row: Row, expires: Int) -> Row? {
+  is_at_risk = world.is_at_risk(ahead + row.dates.size, expires)
+  if is_at_risk and expires < world.next_visit { return none }
+  if ahead + row.dates.size >= world.capacity { return none }
+  Row { dates: row.dates + [expires], at_risk: row.at_risk + Int(is_at_risk) }
+}
+
+// Returns the best row of old items of each length that can stay behind `ahead` others.
+fn rows_of_old(world: World, ahead: Int) -> List<Row> {
+  var best: List<Row> = [Row {}]
+  for expires in world.items {
+    for size in reverse 0..best.size {
+      longer = extended(world, ahead, best[size], expires) else continue
+      if size + 1 == best.size {
+        best.push(longer)
+      } else if longer.at_risk < best[size + 1].at_risk {
+        best[size + 1] = longer
+      }
+    }
+  }
+
+  best
+}
+
+// The same for fresh items, which can go in any order.
+fn rows_of_fresh(world: World, ahead: Int) -> List<Row> {
+  var best = List<Row>(), by_stock_left = Map<List<Int>, Row>()
+  by_stock_left[world.stock.map(carton => carton.count)] = Row {}
+  while by_stock_left.values().min_by(row => row.at_risk) is some(row) {
+    best.push(row)
+    var next = Map<List<Int>, Row>()
+    for counts, shorter in by_stock_left {
+      for at, carton in world.stock {
+        if counts[at] == 0 { continue }
+        longer = extended(world, ahead, shorter, carton.expires) else continue
+        var left = copy counts
+        left[at] -= 1
+        if next.get(left) is some(other) and other.at_risk <= longer.at_risk { continue }
+        next[left] = longer
+      }
+    }
+
+    by_stock_left = next
+  }
+
+  best
+}
+
+fn best_score_by_rows(world: World) -> Score? {
+  scores = match world.load_end {
+    :front => rows_of_fresh(world, 0).flat_map(added => {
+      rows_of_old(world, added.dates.size).filter_map(kept => world.score(kept.dates, added.dates))
+    })
+    :back => rows_of_old(world, 0).flat_map(kept => {
+      rows_of_fresh(world, kept.dates.size)
+        .filter_map(added => world.score(kept.dates, added.dates))
+    })
+  }
+
+  scores.min()
+}
+
+test "no safe plan for a spiral of 10 to 30 has a better score" (seed: u64) {
+  var rng = random.new(seed)
+  world = full_size_world(edit rng, next_visit: rng.between(1, 21))
+  world.check(best_score_by_rows(world))
+}
+
+// The planner stops at the first count that would overfill the spiral, which is 2 here. Larger
+// counts fit again, since they force old items out.
+test "stopping at a full spiral misses nothing, though more fresh items would fit later" {
+  world = World {
+    capacity: 20,
+    items: List.filled_by(19, ahead => ahead + 3),
+    stock: [Carton { expires: 60, count: 30 }],
+    load_end: :front,
+    sales_in_a_million_days: million,
+    next_visit: 28,
+    pulled_item: each(0, 1, 9),
+    missed_sale: each(0, 1, 9),
+  }
+
+  world.check(best_score_by_rows(world))
+  expect world.plan().added.size == 1
 }

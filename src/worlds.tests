@@ -1,0 +1,119 @@
+// What the models share: one spiral at one visit, and the score of a refill, which they find by
+// playing the sales out a day at a time. Dates are Ints, counted from the visit. Only `plan` and
+// `check` call the library.
+import random { Rng }
+import time
+import ./forecast { DailySales, Forecast }
+import ./refill { Costs, End, Plan, Spiral }
+import ./samples { day, lot, visit_again_in }
+
+pub const million = 1_000_000
+
+pub data Carton { expires: Int, count: Int }
+
+pub data World {
+  capacity: Int,
+  items: List<Int>,
+  stock: List<Carton>,
+  load_end: End,
+  sales_in_a_million_days: Int,
+  next_visit: Int,
+  pulled_item: Int,
+  missed_sale: Int,
+}
+
+// Returns the number of missed sales, or none if a morning finds an expired item in the spiral.
+pub fn World.play(self, contents: [Int]) -> Int? {
+  var sold = 0, missed = 0, millionths = 0
+  for today in 1..=@next_visit {
+    if contents[sold..].any(expires => expires < today) { return none }
+    millionths += @sales_in_a_million_days
+    while millionths >= million {
+      millionths -= million
+      if sold < contents.size { sold += 1 } else { missed += 1 }
+    }
+  }
+
+  missed
+}
+
+// Says whether an item's turn wouldn't come by its date, if sales went on with no more visits.
+pub fn World.is_at_risk(self, ahead: Int, expires: Int) -> Bool {
+  expires * @sales_in_a_million_days < (ahead + 1) * million
+}
+
+pub fn World.at_risk(self, contents: [Int]) -> Int {
+  var count = 0
+  for ahead, expires in contents {
+    if @is_at_risk(ahead, expires) { count += 1 }
+  }
+
+  count
+}
+
+// A lower score is better: first the cost, then the items pulled, at risk and not added.
+pub type Score = (Int, Int, Int, Int)
+
+// Returns none if these contents aren't allowed.
+pub fn World.score(self, kept: [Int], added: [Int]) -> Score? {
+  contents = if @load_end == :front { added + kept } else { kept + added }
+  if contents.size > @capacity { return none }
+  missed = try @play(contents)
+  pulled = @items.size - kept.size
+  cost = pulled * @pulled_item + missed * @missed_sale
+  (cost, pulled, @at_risk(contents), @stock.sum(carton => carton.count) - added.size)
+}
+
+pub fn day_number(date: time.Date) -> Int { time.days_between(day(0), date) }
+
+pub fn World.plan(self) -> Plan {
+  spiral = Spiral { capacity: @capacity, load_end: @load_end, items: @items.map(day) }
+  forecast = Forecast {
+    visit: visit_again_in(@next_visit),
+    daily_sales: DailySales.units(@sales_in_a_million_days),
+  }
+
+  costs = Costs { pulled_item: @pulled_item, missed_sale: @missed_sale }
+  refill.plan(spiral, @stock.map(carton => lot(carton.count, carton.expires)), forecast, costs)
+}
+
+// Expects the library's plan to have the best score, and to count its own misses and risks right.
+pub fn World.check(self, best_score: Score?) {
+  result = @plan()
+  kept = result.findings.filter(each => each.verdict == :keep).map(each => day_number(each.expires))
+  added = result.added.map(day_number)
+  expect @score(kept, added) is some(score) and score == best_score
+  expect @play(result.contents().map(day_number)) == Int(result.missed_sales())
+  expect @at_risk(result.contents().map(day_number)) == result.at_risk_count()
+}
+
+// Returns a spiral of a real size. Generated lists are mostly short, so this draws its own.
+pub fn full_size_world(edit rng: Rng, next_visit: Int) -> World {
+  capacity = rng.between(10, 30)
+
+  // Up to two spirals' worth sell between visits. Whole and half rates put sales right on a date.
+  exact_rate = rng.between(0, 2 * capacity * million / next_visit)
+  rate = exact_rate - exact_rate % (rng.choice([1, 1, million / 2, million]) else 1)
+
+  // Dates close together let one fresh item in front push out several old ones.
+  first = rng.between(-2, next_visit)
+  last = first + (rng.choice([0, 2, next_visit, 3 * next_visit]) else 0)
+  var items = List<Int>(), stock = List<Carton>()
+  for _ in 0..rng.between(0, capacity) { items.push(rng.between(first, last)) }
+  if rng.chance(0.5) { items.sort() }
+  for _ in 0..rng.between(1, 4) {
+    stock.push(Carton { expires: rng.between(-1, 3 * next_visit), count: rng.between(0, 20) })
+  }
+
+  prices = [0, 1, 1, 2, 3, 10, 140, 210]
+  World {
+    capacity,
+    items,
+    stock,
+    load_end: if rng.chance(0.7) { :front } else { :back },
+    sales_in_a_million_days: rate,
+    next_visit,
+    pulled_item: prices[rng.below(prices.size)],
+    missed_sale: prices[rng.below(prices.size)],
+  }
+}
