@@ -1,0 +1,169 @@
+// A driver who has only the printed sheet follows it, line by line, on generated machines. This
+// covers what the proofs don't: reading the file, and wording the steps.
+import random
+import time { Date }
+import server/scenarios { run_command }
+import ./main
+import ./samples { day }
+import ./worlds { World, day_number, full_size_world, million }
+
+fn entry(name: Str, world: World) -> Text {
+  rate = world.sales_in_a_million_days
+  items = world.items.map(expires => "\"{day(expires)}\"")
+  fresh =
+    world.stock.map(each => "\{\"expires\": \"{day(each.expires)}\", \"count\": {each.count}}")
+  """
+    \{"name": "{name}", "capacity": {world.capacity}, "load_end": "{world.load_end.name}",
+     "daily_sales": {rate / million}.{(rate % million).zero_pad(6)},
+     "items": [{items.join(", ")}], "fresh": [{fresh.join(", ")}],
+     "costs": \{"pulled_item": {world.pulled_item}, "missed_sale": {world.missed_sale}}}
+    """
+}
+
+// Returns the parts of `line` that stand where `pattern` has a *, or none if it doesn't match.
+fn blanks(line: Str, pattern: Str) -> List<Text>? {
+  pieces = pattern.split('*').list()
+  var rest = try line.strip_prefix(pieces[0]), found = List<Text>()
+  for piece in pieces[1..] {
+    (blank, after) = rest.cut_text(piece)
+    found.push(blank)
+    rest = try after
+  }
+
+  if rest.is_empty() { found } else { none }
+}
+
+fn read_number(text: Str) -> Int { text.to_int() else panic("{text} isn't a number") }
+
+fn read_date(text: Str) -> Int {
+  day_number(Date.parse(text) else panic("{text} isn't a date"))
+}
+
+// Reads "2 x 2027-01-10, then 5 x 2027-01-27" as seven dates.
+fn read_batches(text: Str, separator: Str) -> List<Int> {
+  var dates = List<Int>()
+  for batch in text.split_text(separator) {
+    (count, some(date)) = batch.cut_text(" x ") else panic("{batch} isn't a batch")
+    expect read_number(count) > 0
+    dates.grow_by(read_number(count), read_date(date))
+  }
+
+  dates
+}
+
+// The reason that's true of a pulled item: a refill is blamed only if the item could have stayed.
+fn true_reason(world: World, at: Int) -> Str {
+  var with_no_refill = List<Int>()
+  for expires in world.items[..at] {
+    if world.play(with_no_refill + [expires]) is not none { with_no_refill.push(expires) }
+  }
+
+  if world.items[at] < 0 { return "already expired" }
+  if world.play(with_no_refill + [world.items[at]]) is none { return "won't sell in time" }
+  "won't sell in time behind the refill"
+}
+
+data Outcome { contents: List<Int>, pulled: Int = 0, added: Int = 0 }
+
+// Does what the lines say, in their order, and expects each to be possible when it comes.
+fn follow(world: World, instructions: [Str]) -> Outcome {
+  var done = Outcome { contents: world.items }, van = copy world.stock, last_number = 0
+  if instructions == ["  Nothing to pull or add."] { return done }
+
+  expect not instructions.is_empty()
+  for line in instructions {
+    if blanks(line, "  Pull item *, dated *: *.") is some([number, date, reason]) {
+      expect done.added == 0 and read_number(number) > last_number
+      last_number = read_number(number)
+      expect done.contents.remove(last_number - 1 - done.pulled) == read_date(date)
+      expect reason == true_reason(world, last_number - 1)
+      done.pulled += 1
+      continue
+    }
+
+    some([count, end, batches]) = blanks(line, "  Add * at the *: *.") else {
+      panic("the driver can't follow {line}")
+    }
+
+    expect end == world.load_end.name
+    for expires in read_batches(batches, ", then ") {
+      edit carton = van.first_where(each => each.expires == expires and each.count > 0) else {
+        panic("the driver has no item for {line}")
+      }
+
+      carton.count -= 1
+      done.contents.insert(if end == "front" { 0 } else { done.contents.size }, expires)
+      done.added += 1
+      expect done.contents.size <= world.capacity
+    }
+
+    expect done.added == read_number(count)
+  }
+
+  done
+}
+
+// Expects the lines below the instructions to describe the spiral that the driver now sees.
+fn check_summary(world: World, done: Outcome, lines: [Str]) {
+  found = world.items.size
+  expect lines[0]
+    == "  Found {found}, pull {done.pulled}, keep {found - done.pulled}, add {done.added}."
+      + " That leaves {done.contents.size} of {world.capacity}."
+
+  listed = lines.get(1).map(line => blanks(line, "  Front to back: *.") else []) else []
+  expect listed.flat_map(batches => read_batches(batches, ", ")) == done.contents
+
+  missed = world.play(done.contents) else panic("an item expired in the spiral")
+  at_risk = world.at_risk(done.contents)
+  var notes = List<Text>()
+  if missed > 0 {
+    notes.push("  Note: expected to run empty, and miss {missed.with_noun("sale")}.")
+  }
+
+  if at_risk > 0 {
+    notes.push(
+      "  Note: {at_risk.with_noun("item")} will last until the next visit, but may not sell."
+    )
+  }
+
+  expect lines[1 + listed.size..].join("\n") == notes.join("\n")
+}
+
+fn check_sheet(sheet: Str, worlds: [World], next_visit: Int) {
+  sections = sheet.split_text("\n\n")
+  expect sections.size == worlds.size + 2
+  expect sections[0].lines()[0] == "Visit on {day(0)}. Next visit on {day(next_visit)}."
+
+  var pulled = 0, added = 0
+  for at, world in worlds {
+    lines = sections[at + 1].lines()
+    expect lines[0] == "S{at}"
+    summary = lines.find_where(line => line.starts_with("  Found")) else panic("no summary")
+    done = follow(world, lines[1..summary])
+    expect done.contents == world.plan().contents().map(day_number)
+    check_summary(world, done, lines[summary..])
+    pulled += done.pulled
+    added += done.added
+  }
+
+  expect sections.last() == "In all, pull {pulled} and add {added}.\n"
+}
+
+test "following the printed sheet leaves the planned contents" (seed: u64) with scenarios {
+  var rng = random.new(seed), worlds = List<World>(), entries = List<Text>()
+  next_visit = rng.between(1, 21)
+  for at in 0..rng.between(0, 12) {
+    worlds.push(full_size_world(edit rng, next_visit))
+    entries.push(entry("S{at}", worlds[at]))
+  }
+
+  file = """
+    \{"today": "{day(0)}", "next_visit": "{day(next_visit)}", "spirals": [{entries.join(", ")}]}
+    """
+
+  scenarios.run(main.main, autostart: false, () => {
+    result = run_command("", input: file)
+    expect result.exit_code == 0 and result.stderr == ""
+    check_sheet(result.stdout, worlds, next_visit)
+  })
+}
