@@ -65,3 +65,8 @@ expect complaint(`"fresh"`, `"frehs"`)
   == `"spirals[0]": line 2: frehs isn't allowed here. Did you mean fresh?`
 
 expect complaint(`"items": ["2027-01-08", "2027-01-07"],`, "") == `"spirals[0].items": is needed`
+
+// If the later list won, the plan would ignore items that are really in the spiral.
+expect complaint(`"fresh"`, `"items": [], "fresh"`) == `"spirals[0].items": appears twice`
+
+expect complaint(`"spirals": [`, `"spirals": [` + entry + ",") == "two spirals are named A1"

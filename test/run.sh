@@ -36,3 +36,9 @@ expect_text err 'no such file or folder'
 
 expect_exit 0 "$PROGRAM" --help
 expect_text out usage
+
+# A driver mustn't be left with part of a sheet and no warning. Only some systems have /dev/full.
+if [ -w /dev/full ]; then
+  expect_exit 3 sh -c '"$PROGRAM" machine.json > /dev/full'
+  expect_text err 'the plan is incomplete'
+fi
