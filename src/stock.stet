@@ -2,6 +2,8 @@
 import time { Date }
 import ./forecast { Forecast }
 
+part proofs/stock
+
 pub type Count = Int where 0 <= it
 
 // Fresh items that share a date.
@@ -17,6 +19,43 @@ pub spec fn count_dated(lots: [Lot], date: Date) -> Int {
   lots.sum(lot => if lot.expires == date { lot.count } else { 0 })
 }
 
+// Says that `dates` could all be taken from `stock`.
+pub spec fn is_in_stock(dates: [Date], stock: [Lot]) -> Bool {
+  every date: Date {
+    dates.count(each => each == date) <= count_dated(stock, date)
+  }
+}
+
+// Says that an item is left over only if each of the `room` places where it would sell has been
+// given to one that's at least as old.
+pub spec fn passes_over_none(
+  added: [Date],
+  leftover: [Lot],
+  ahead: Int,
+  room: Int,
+  forecast: Forecast,
+) -> Bool {
+  every lot in leftover {
+    lot.count > 0 and every at in 0..room {
+      if forecast.is_sold_by(ahead + at + 1, lot.expires.day_number()) {
+        at < added.size and added[at].day_number() <= lot.expires.day_number()
+      }
+    }
+  }
+}
+
+pub spec data Row { dates: [Date] }
+
+// Says that no way to load `stock` behind `ahead` other items sells more than `count` of them.
+pub spec fn sells_at_most(stock: [Lot], ahead: Int, count: Int, forecast: Forecast) -> Bool {
+  opaque
+  every row: Row {
+    if is_in_stock(row.dates, stock) and forecast.all_sell(ahead, row.dates) {
+      row.dates.size <= count
+    }
+  }
+}
+
 // Fills up to `room` places, behind `ahead` other items. Each place gets the oldest item that will
 // sell there in time, which rotates the stock and saves the later dates for the deeper places.
 pub fn select(stock: [Lot], ahead: Size, room: Size, forecast: Forecast) -> Selection {
@@ -30,6 +69,9 @@ pub fn select(stock: [Lot], ahead: Size, room: Size, forecast: Forecast) -> Sele
       == count_dated(stock, date)
   }
 
+  claim passes_over_none(result.added, result.leftover, ahead, room, forecast)
+  claim result.added.size == room or sells_at_most(stock, ahead, result.added.size, forecast)
+
   var added = List<Date>(), leftover = List<Lot>()
   oldest_first = stock.sorted_by(lot => lot.expires)
   for at, lot in oldest_first {
@@ -37,6 +79,11 @@ pub fn select(stock: [Lot], ahead: Size, room: Size, forecast: Forecast) -> Sele
     invariant every date: Date {
       added.count(each => each == date) + count_dated(leftover, date)
         == count_dated(oldest_first[..at], date)
+    }
+
+    invariant passes_over_none(added, leftover, ahead, room, forecast)
+    invariant every date in added {
+      every later in oldest_first[at..] { date.day_number() <= later.expires.day_number() }
     }
 
     // The places that are still open, and near enough to the front for this date.
@@ -49,5 +96,6 @@ pub fn select(stock: [Lot], ahead: Size, room: Size, forecast: Forecast) -> Sele
     }
   }
 
+  proof no_row_is_longer(stock, added, leftover, ahead, room, forecast)
   Selection { added, leftover }
 }
