@@ -1,5 +1,6 @@
 // Decides which of the items that are already in a spiral have to come out.
 import time { Date }
+import ./driver { after_pulling }
 import ./forecast { Forecast }
 
 pub type Reason =
@@ -52,12 +53,36 @@ pub spec fn pulls_only_unsafe(findings: [Finding], fresh_ahead: Int, forecast: F
   }
 }
 
+// How many of `items` stay behind `ahead` fresh ones, if each stays whenever it safely can.
+pub spec fn most_kept(items: [Date], ahead: Int, forecast: Forecast) -> Int {
+  claim 0 <= result <= items.size
+
+  last = items.last() else return 0
+  in_front = most_kept(items[..items.size - 1], ahead, forecast)
+  if forecast.is_safe(ahead + in_front + 1, last) { in_front + 1 } else { in_front }
+}
+
+// Says that each pull gives the true reason: the refill is blamed only for an item that would have
+// stayed without it.
+pub spec fn gives_true_reasons(findings: [Finding], items: [Date], forecast: Forecast) -> Bool {
+  every at, finding in findings {
+    if finding.verdict is :pull(reason) {
+      place_with_no_refill = most_kept(items[..min(at, items.size)], 0, forecast) + 1
+      (reason == :delayed) == forecast.is_safe(place_with_no_refill, finding.expires)
+        and (reason == :expired)
+          == (finding.expires.day_number() < forecast.visit.today.day_number())
+    }
+  }
+}
+
 // Judges `items`, which run from front to back, given that `fresh_ahead` new ones will go in front
 // of them. Pulling an item moves the rest forward, which may save them.
 pub fn inspect(items: [Date], fresh_ahead: Size, forecast: Forecast) -> List<Finding> {
   claim result.map(finding => finding.expires) == items
   claim every at, expires in kept(result) { forecast.is_safe(fresh_ahead + at + 1, expires) }
   claim pulls_only_unsafe(result, fresh_ahead, forecast)
+  claim count_kept(result) == most_kept(items, fresh_ahead, forecast)
+  claim gives_true_reasons(result, items, forecast)
 
   var findings = List<Finding>(), kept_so_far = 0, kept_with_no_refill = 0
   for at, expires in items {
@@ -65,6 +90,9 @@ pub fn inspect(items: [Date], fresh_ahead: Size, forecast: Forecast) -> List<Fin
     invariant kept_so_far == kept(findings).size
     invariant every i, date in kept(findings) { forecast.is_safe(fresh_ahead + i + 1, date) }
     invariant pulls_only_unsafe(findings, fresh_ahead, forecast)
+    invariant kept_so_far == most_kept(items[..at], fresh_ahead, forecast)
+    invariant kept_with_no_refill == most_kept(items[..at], 0, forecast)
+    invariant gives_true_reasons(findings, items, forecast)
 
     was_safe = forecast.outlook(kept_with_no_refill + 1, expires) != :spoils
     is_safe = forecast.outlook(fresh_ahead + kept_so_far + 1, expires) != :spoils
@@ -85,4 +113,28 @@ pub fn inspect(items: [Date], fresh_ahead: Size, forecast: Forecast) -> List<Fin
   }
 
   findings
+}
+
+// No other choice of pulls safely keeps more, behind as many fresh items or behind more.
+pub proof fn no_choice_keeps_more(
+  items: [Date],
+  pulled: [Size],
+  ahead: Int,
+  other_ahead: Int,
+  forecast: Forecast,
+) {
+  require ahead <= other_ahead
+  require every at, expires in after_pulling(items, pulled) {
+    forecast.is_safe(other_ahead + at + 1, expires)
+  }
+
+  claim after_pulling(items, pulled).size <= most_kept(items, ahead, forecast)
+
+  if items.size > 0 {
+    no_choice_keeps_more(items[..items.size - 1], pulled, ahead, other_ahead, forecast)
+  }
+}
+
+pub proof fn delay_saves_nothing(items: [Date], ahead: Int, forecast: Forecast) {
+  claim most_kept(items, ahead + 1, forecast) <= most_kept(items, ahead, forecast)
 }

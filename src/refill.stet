@@ -1,7 +1,9 @@
 // Plans one visit to one spiral: what to pull, and what to add. This is the library's entry point.
 import time { Date }
 import ./forecast { Forecast }
-import ./inspection { Finding, count_kept, inspect, keeps_in_order, kept, pulls_only_unsafe }
+import ./inspection {
+  Finding, count_kept, gives_true_reasons, inspect, keeps_in_order, kept, pulls_only_unsafe,
+}
 import ./stock { Lot, count_dated, select }
 
 pub type Capacity = Size where 1 <= it
@@ -78,6 +80,8 @@ pub fn plan(spiral: Spiral, stock: [Lot], forecast: Forecast, costs: Costs = Cos
     :front => pulls_only_unsafe(result.findings, result.added.size, forecast)
     :back => pulls_only_unsafe(result.findings, 0, forecast)
   }
+
+  claim gives_true_reasons(result.findings, spiral.items, forecast)
 
   // The spiral isn't overfilled.
   claim result.contents().size <= spiral.capacity
