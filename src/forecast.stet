@@ -35,6 +35,13 @@ pub spec fn Forecast.all_sell(self, ahead: Int, dates: [Date]) -> Bool {
   every at, expires in dates { @is_sold_by(ahead + at + 1, expires.day_number()) }
 }
 
+// The number of whole sales from tomorrow through the day of the next visit.
+pub spec fn Forecast.expected_sales(self) -> Int {
+  claim result >= 0
+
+  @daily_sales.units * max(@visit.next.day_number() - @visit.today.day_number(), 0) / 1_000_000
+}
+
 // Returns the whole number of sales from tomorrow through `date`, if the spiral never runs empty.
 pub fn Forecast.sales_through(self, date: Date) -> i128 {
   claim result >= 0
@@ -46,7 +53,11 @@ pub fn Forecast.sales_through(self, date: Date) -> i128 {
 }
 
 // Returns the number of items that it takes not to miss a sale through the day of the next visit.
-pub fn Forecast.demand(self) -> i128 { @sales_through(@visit.next) }
+pub fn Forecast.demand(self) -> i128 {
+  claim result == @expected_sales()
+
+  @sales_through(@visit.next)
+}
 
 pub fn Forecast.outlook(self, place: Int, expires: Date) -> Outlook {
   claim (result == :sells) == @is_sold_by(place, expires.day_number())

@@ -1,10 +1,15 @@
 // Plans one visit to one spiral: what to pull, and what to add. This is the library's entry point.
 import time { Date }
+import ./cheapest { Counts, Rival }
+import ./driver { after_pulling }
 import ./forecast { Forecast }
 import ./inspection {
-  Finding, count_kept, gives_true_reasons, inspect, keeps_in_order, kept, pulls_only_unsafe,
+  Finding, count_kept, delay_saves_nothing, gives_true_reasons, inspect, keeps_in_order, kept,
+  most_kept, no_choice_keeps_more, pulls_only_unsafe,
 }
-import ./stock { Lot, count_dated, select }
+import ./stock { Lot, Row, count_dated, is_in_stock, select, sells_at_most }
+
+part proofs/refill
 
 pub type Capacity = Size where 1 <= it
 pub type End = front | back
@@ -48,6 +53,10 @@ pub fn Plan.loading_order(self) -> List<Date> {
     :front => @added.reversed()
     :back => @added
   }
+}
+
+pub spec fn Plan.counts(self) -> Counts {
+  Counts { kept: count_kept(@findings), added: @added.size }
 }
 
 pub fn Plan.pulled_count(self) -> Size {
@@ -104,6 +113,9 @@ pub fn plan(spiral: Spiral, stock: [Lot], forecast: Forecast, costs: Costs = Cos
     forecast.is_sold_by(ahead + at + 1, expires.day_number())
   }
 
+  // Nothing else that the driver could safely do costs less, or costs the same and pulls less.
+  claim result.counts().is_cheapest(spiral, stock, forecast, costs)
+
   match spiral.load_end {
     :front => plan_front(spiral, stock, forecast, costs)
     :back => plan_back(spiral, stock, forecast)
@@ -113,6 +125,11 @@ pub fn plan(spiral: Spiral, stock: [Lot], forecast: Forecast, costs: Costs = Cos
 // Fresh items at the back delay nothing, so there's no choice to make: pulling one more old item
 // would make room for one fresh item at most.
 fn plan_back(spiral: Spiral, stock: [Lot], forecast: Forecast) -> Plan {
+  proved require spiral.load_end == :back
+  claim every costs: Costs { result.counts().is_cheapest(spiral, stock, forecast, costs) } by {
+    back_is_cheapest(result.counts(), spiral, stock, forecast, costs)
+  }
+
   findings = inspect(spiral.items, 0, forecast)
   ahead = kept(findings).size
   fresh = select(stock, ahead, spiral.capacity - ahead, forecast)
@@ -121,15 +138,29 @@ fn plan_back(spiral: Spiral, stock: [Lot], forecast: Forecast) -> Plan {
 
 // Each fresh item in front may cost an old one, so this tries every number of them.
 fn plan_front(spiral: Spiral, stock: [Lot], forecast: Forecast, costs: Costs) -> Plan {
+  proved require spiral.load_end == :front
+  claim result.counts().is_cheapest(spiral, stock, forecast, costs)
+
+  spec var last_tried = 0
   var best_count: Size = 0, best_rank = add_in_front(spiral, stock, 0, forecast).rank(costs)
   for count in 1..spiral.capacity + 1 {
     invariant add_in_front(spiral, stock, best_count, forecast).contents().size <= spiral.capacity
+    invariant add_in_front(spiral, stock, best_count, forecast).added.size == best_count
+    invariant last_tried == count - 1
+    invariant is_rank_of(best_rank, in_front(spiral, best_count, forecast), spiral, forecast, costs)
+    invariant every tried in 0..count {
+      in_front(spiral, best_count, forecast)
+        .is_no_worse(in_front(spiral, tried, forecast), spiral, forecast, costs)
+    }
 
     candidate = add_in_front(spiral, stock, count, forecast)
+
+    proof delay_saves_nothing(spiral.items, last_tried, forecast)
 
     // Either the usable stock has run out, or the last candidate already filled the spiral.
     if candidate.added.size < count or candidate.contents().size > spiral.capacity { break }
 
+    spec last_tried = count
     rank = candidate.rank(costs)
     if rank < best_rank {
       best_count = count
@@ -137,11 +168,18 @@ fn plan_front(spiral: Spiral, stock: [Lot], forecast: Forecast, costs: Costs) ->
     }
   }
 
+  spec best = in_front(spiral, best_count, forecast)
+  proof front_is_cheapest(best, last_tried, spiral, stock, forecast, costs)
   add_in_front(spiral, stock, best_count, forecast)
 }
 
 // Puts up to `count` fresh items in front, and judges the old ones again behind them.
 fn add_in_front(spiral: Spiral, stock: [Lot], count: Size, forecast: Forecast) -> Plan {
+  claim result.counts() == in_front(spiral, result.added.size, forecast)
+  claim result.findings.size == spiral.items.size and result.forecast == forecast
+  claim result.added.size <= count
+  claim result.added.size == count or sells_at_most(stock, 0, result.added.size, forecast)
+
   fresh = select(stock, 0, count, forecast)
   findings = inspect(spiral.items, fresh.added.size, forecast)
   Plan { forecast, load_end: :front, findings, added: fresh.added, leftover: fresh.leftover }
@@ -149,6 +187,12 @@ fn add_in_front(spiral: Spiral, stock: [Lot], count: Size, forecast: Forecast) -
 
 // A lower rank is better.
 fn Plan.rank(self, costs: Costs) -> (i128, Size, Size, Int) {
+  claim every spiral: Spiral {
+    if spiral.items.size == @findings.size {
+      is_rank_of(result, @counts(), spiral, @forecast, costs)
+    }
+  }
+
   // Crediting the sales made ranks plans as charging for those missed would, and can't overflow.
   sales = min(@forecast.demand(), @contents().size)
   cost = i128(costs.pulled_item) * @pulled_count() - sales * costs.missed_sale

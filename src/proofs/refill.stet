@@ -1,0 +1,133 @@
+// Why the few plans that the planner tries include a cheapest one. For each rival, one of them
+// keeps as many old items and makes as many sales.
+part of refill
+
+proof fn keeping_and_selling_more_is_no_worse(
+  ours: Counts,
+  theirs: Counts,
+  spiral: Spiral,
+  forecast: Forecast,
+  costs: Costs,
+) {
+  require ours.kept >= theirs.kept
+  require ours.kept + ours.added >= min(theirs.kept + theirs.added, forecast.expected_sales())
+  claim ours.is_no_worse(theirs, spiral, forecast, costs)
+}
+
+// A rival's fresh items, in places that the sales reach by the next visit, all sell. So there are
+// no more of those than the stock can supply.
+proof fn limits_fresh_items(
+  added: [Date],
+  start: Int,
+  end: Int,
+  ahead: Int,
+  most: Int,
+  stock: [Lot],
+  forecast: Forecast,
+) {
+  require is_in_stock(added, stock), 0 <= start <= end <= added.size
+  require every at, expires in added { forecast.is_safe(ahead + at + 1, expires) }
+  require ahead + end <= forecast.expected_sales()
+  require sells_at_most(stock, ahead + start, most, forecast)
+  claim end - start <= most
+
+  row = Row { dates: added[start..end] }
+  prove added == added[..start] + row.dates + added[end..]
+  prove is_in_stock(row.dates, stock)
+  prove forecast.all_sell(ahead + start, row.dates)
+}
+
+proof fn back_is_cheapest(
+  ours: Counts,
+  spiral: Spiral,
+  stock: [Lot],
+  forecast: Forecast,
+  costs: Costs,
+) {
+  require spiral.load_end == :back
+  require ours.kept == most_kept(spiral.items, 0, forecast), ours.added >= 0
+  require ours.kept + ours.added == spiral.capacity
+    or sells_at_most(stock, ours.kept, ours.added, forecast)
+  claim ours.is_cheapest(spiral, stock, forecast, costs)
+
+  prove every rival: Rival {
+    if rival.is_allowed(spiral, stock, forecast) {
+      ours.is_no_worse(rival.counts(spiral), spiral, forecast, costs)
+    }
+  } by {
+    theirs = rival.counts(spiral)
+    contents = rival.contents(spiral)
+    prove every at, expires in after_pulling(spiral.items, rival.pulled) { contents[at] == expires }
+    prove every at, expires in rival.added { contents[theirs.kept + at] == expires }
+    no_choice_keeps_more(spiral.items, rival.pulled, 0, 0, forecast)
+    sales = min(contents.size, forecast.expected_sales())
+    if ours.kept < sales and ours.kept + ours.added != spiral.capacity {
+      start = ours.kept - theirs.kept
+      end = sales - theirs.kept
+      limits_fresh_items(rival.added, start, end, theirs.kept, ours.added, stock, forecast)
+    }
+
+    keeping_and_selling_more_is_no_worse(ours, theirs, spiral, forecast, costs)
+  }
+}
+
+// The counts of the plan that puts `added` fresh items in front.
+spec fn in_front(spiral: Spiral, added: Int, forecast: Forecast) -> Counts {
+  Counts { kept: most_kept(spiral.items, added, forecast), added }
+}
+
+// The search may stop after `last` if no more stock would sell, or if `last` fills the spiral. More
+// fresh items could then only take the places of old ones.
+proof fn front_is_cheapest(
+  ours: Counts,
+  last: Int,
+  spiral: Spiral,
+  stock: [Lot],
+  forecast: Forecast,
+  costs: Costs,
+) {
+  require spiral.load_end == :front, last >= 0
+  require every count in 0..=last {
+    ours.is_no_worse(in_front(spiral, count, forecast), spiral, forecast, costs)
+  }
+
+  require last + most_kept(spiral.items, last, forecast) >= spiral.capacity
+    or sells_at_most(stock, 0, last, forecast)
+  claim ours.is_cheapest(spiral, stock, forecast, costs)
+
+  prove every rival: Rival {
+    if rival.is_allowed(spiral, stock, forecast) {
+      ours.is_no_worse(rival.counts(spiral), spiral, forecast, costs)
+    }
+  } by {
+    theirs = rival.counts(spiral)
+    contents = rival.contents(spiral)
+    prove every at, expires in rival.added { contents[at] == expires }
+    prove every at, expires in after_pulling(spiral.items, rival.pulled) {
+      contents[theirs.added + at] == expires
+    }
+
+    sold = min(theirs.added, forecast.expected_sales())
+    if sells_at_most(stock, 0, last, forecast) {
+      limits_fresh_items(rival.added, 0, sold, 0, last, stock, forecast)
+    }
+
+    tried = in_front(spiral, min(sold, last), forecast)
+    no_choice_keeps_more(spiral.items, rival.pulled, tried.added, theirs.added, forecast)
+    keeping_and_selling_more_is_no_worse(tried, theirs, spiral, forecast, costs)
+    prove ours.is_no_worse(tried, spiral, forecast, costs)
+  }
+}
+
+// Says that a rank starts with these counts' cost, less the cost of missing every sale, and then
+// the number that they pull.
+spec fn is_rank_of(
+  rank: (i128, Size, Size, Int),
+  counts: Counts,
+  spiral: Spiral,
+  forecast: Forecast,
+  costs: Costs,
+) -> Bool {
+  rank.0 + forecast.expected_sales() * costs.missed_sale == counts.cost(spiral, forecast, costs)
+    and rank.1 == spiral.items.size - counts.kept
+}
