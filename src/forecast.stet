@@ -30,6 +30,11 @@ pub spec fn Forecast.is_safe(self, place: Int, expires: Date) -> Bool {
   @is_sold_by(place, expires.day_number()) or expires.day_number() >= @visit.next.day_number()
 }
 
+// Says whether an item lasts until the next visit, but is too far back to sell by its date.
+pub spec fn Forecast.is_at_risk(self, place: Int, expires: Date) -> Bool {
+  @is_safe(place, expires) and not @is_sold_by(place, expires.day_number())
+}
+
 // Says that each of `dates` sells in time, if they're in that order behind `ahead` other items.
 pub spec fn Forecast.all_sell(self, ahead: Int, dates: [Date]) -> Bool {
   every at, expires in dates { @is_sold_by(ahead + at + 1, expires.day_number()) }

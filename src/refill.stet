@@ -7,7 +7,9 @@ import ./inspection {
   Finding, count_kept, delay_saves_nothing, gives_true_reasons, inspect, keeps_in_order, kept,
   most_kept, no_choice_keeps_more, pulls_only_unsafe,
 }
-import ./stock { Lot, Row, count_dated, is_in_stock, select, sells_at_most }
+import ./stock {
+  Lot, Row, count_dated, has_one_to_sell, is_in_stock, passes_over_none, select, sells_at_most,
+}
 
 part proofs/refill
 
@@ -66,12 +68,23 @@ pub fn Plan.pulled_count(self) -> Size {
 }
 
 // Returns how many sales an empty spiral is expected to miss, through the day of the next visit.
-pub fn Plan.missed_sales(self) -> i128 { max(@forecast.demand() - @contents().size, 0) }
+pub fn Plan.missed_sales(self) -> i128 {
+  claim result == max(@forecast.expected_sales() - count_kept(@findings) - @added.size, 0)
+
+  max(@forecast.demand() - @contents().size, 0)
+}
 
 // Returns how many items last until the next visit, but are too far back to sell before their date.
 pub fn Plan.at_risk_count(self) -> Size {
+  claim if @contents() returns contents {
+    result == range_list(0, contents.size).count(at => @forecast.is_at_risk(at + 1, contents[at]))
+  }
+
+  contents = @contents()
   var count = 0
-  for at, expires in @contents() {
+  for at, expires in contents {
+    invariant count == range_list(0, at).count(i => @forecast.is_at_risk(i + 1, contents[i]))
+
     if @forecast.outlook(at + 1, expires) == :waits { count += 1 }
   }
 
@@ -81,6 +94,9 @@ pub fn Plan.at_risk_count(self) -> Size {
 // Returns the safe plan that costs least. Of those, it's the one that pulls fewest items, then puts
 // fewest at risk, and then adds most. So it loads spare items only where they cause no waste.
 pub fn plan(spiral: Spiral, stock: [Lot], forecast: Forecast, costs: Costs = Costs {}) -> Plan {
+  claim never panics
+  claim terminates
+
   // Every item either sells by its date, or is still good at the next visit.
   claim every at, expires in result.contents() { forecast.is_safe(at + 1, expires) }
 
@@ -116,6 +132,21 @@ pub fn plan(spiral: Spiral, stock: [Lot], forecast: Forecast, costs: Costs = Cos
   // Nothing else that the driver could safely do costs less, or costs the same and pulls less.
   claim result.counts().is_cheapest(spiral, stock, forecast, costs)
 
+  // The oldest stock goes first. At the back, no place is left empty that a fresh item would sell
+  // in.
+  claim match spiral.load_end {
+    :front => passes_over_none(result.added, result.leftover, 0, result.added.size, forecast)
+    :back => {
+      ahead = count_kept(result.findings)
+      passes_over_none(result.added, result.leftover, ahead, spiral.capacity - ahead, forecast)
+    }
+  }
+
+  // Whatever the costs, a spiral isn't left empty while the driver has an item that would sell.
+  claim if has_one_to_sell(stock, 0, forecast) {
+    count_kept(result.findings) + result.added.size > 0
+  }
+
   match spiral.load_end {
     :front => plan_front(spiral, stock, forecast, costs)
     :back => plan_back(spiral, stock, forecast)
@@ -140,13 +171,19 @@ fn plan_back(spiral: Spiral, stock: [Lot], forecast: Forecast) -> Plan {
 fn plan_front(spiral: Spiral, stock: [Lot], forecast: Forecast, costs: Costs) -> Plan {
   proved require spiral.load_end == :front
   claim result.counts().is_cheapest(spiral, stock, forecast, costs)
+  claim if has_one_to_sell(stock, 0, forecast) {
+    count_kept(result.findings) + result.added.size > 0
+  }
 
+  spec would_be_empty = most_kept(spiral.items, 0, forecast) == 0
   spec var last_tried = 0
   var best_count: Size = 0, best_rank = add_in_front(spiral, stock, 0, forecast).rank(costs)
   for count in 1..spiral.capacity + 1 {
     invariant add_in_front(spiral, stock, best_count, forecast).contents().size <= spiral.capacity
     invariant add_in_front(spiral, stock, best_count, forecast).added.size == best_count
     invariant last_tried == count - 1
+    invariant best_rank.3 == -best_count
+    invariant if would_be_empty and count > 1 { best_count > 0 }
     invariant is_rank_of(best_rank, in_front(spiral, best_count, forecast), spiral, forecast, costs)
     invariant every tried in 0..count {
       in_front(spiral, best_count, forecast)
@@ -177,7 +214,9 @@ fn plan_front(spiral: Spiral, stock: [Lot], forecast: Forecast, costs: Costs) ->
 fn add_in_front(spiral: Spiral, stock: [Lot], count: Size, forecast: Forecast) -> Plan {
   claim result.counts() == in_front(spiral, result.added.size, forecast)
   claim result.findings.size == spiral.items.size and result.forecast == forecast
-  claim result.added.size <= count
+  claim result.added.size <= count and result.load_end == :front
+  claim forecast.all_sell(0, result.added)
+  claim if count > 0 and has_one_to_sell(stock, 0, forecast) { result.added.size > 0 }
   claim result.added.size == count or sells_at_most(stock, 0, result.added.size, forecast)
 
   fresh = select(stock, 0, count, forecast)
@@ -192,6 +231,9 @@ fn Plan.rank(self, costs: Costs) -> (i128, Size, Size, Int) {
       is_rank_of(result, @counts(), spiral, @forecast, costs)
     }
   }
+
+  claim result.3 == -@added.size
+  claim if count_kept(@findings) == 0 and @forecast.all_sell(0, @added) { result.2 == 0 }
 
   // Crediting the sales made ranks plans as charging for those missed would, and can't overflow.
   sales = min(@forecast.demand(), @contents().size)

@@ -44,6 +44,13 @@ pub spec fn passes_over_none(
   }
 }
 
+// Says that some item in `stock` would sell in time, behind `ahead` others.
+pub spec fn has_one_to_sell(stock: [Lot], ahead: Int, forecast: Forecast) -> Bool {
+  any lot in stock {
+    lot.count > 0 and forecast.is_sold_by(ahead + 1, lot.expires.day_number())
+  }
+}
+
 pub spec data Row { dates: [Date] }
 
 // Says that no way to load `stock` behind `ahead` other items sells more than `count` of them.
@@ -71,6 +78,7 @@ pub fn select(stock: [Lot], ahead: Size, room: Size, forecast: Forecast) -> Sele
 
   claim passes_over_none(result.added, result.leftover, ahead, room, forecast)
   claim result.added.size == room or sells_at_most(stock, ahead, result.added.size, forecast)
+  claim if room > 0 and has_one_to_sell(stock, ahead, forecast) { result.added.size > 0 }
 
   var added = List<Date>(), leftover = List<Lot>()
   oldest_first = stock.sorted_by(lot => lot.expires)
