@@ -1,7 +1,7 @@
-// Says what it means that no safe plan costs less. Only claims use this, and it calls no code of
-// the planner's.
+// Says what it means that no safe plan costs less. Only claims use these definitions, and they call
+// no code of the planner's.
 import time { Date }
-import ./driver { after_pulling }
+import ./driver { after_pulling, steps_for }
 import ./forecast { Forecast }
 import ./refill { Costs, Spiral }
 import ./stock { Lot, is_in_stock }
@@ -62,5 +62,18 @@ pub spec fn Counts.is_cheapest(
     if rival.is_allowed(spiral, stock, forecast) {
       @is_no_worse(rival.counts(spiral), spiral, forecast, costs)
     }
+  }
+}
+
+// If no rival were allowed, any plan would be the cheapest. So this shows that the plan is one.
+pub proof fn the_plan_is_an_allowed_rival(
+  spiral: Spiral,
+  stock: [Lot],
+  forecast: Forecast,
+  costs: Costs,
+) {
+  claim if refill.plan(spiral, stock, forecast, costs) returns plan and plan.contents() returns _ {
+    rival = Rival { pulled: steps_for(plan).pulls.map(pull => pull.number), added: plan.added }
+    rival.is_allowed(spiral, stock, forecast) and rival.counts(spiral) == plan.counts()
   }
 }
