@@ -121,8 +121,6 @@ pub proof fn following_the_steps_is_safe(
       forecast.is_sold_by(at + 1, day - 1) or expires.day_number() >= day
     }
   }
-
-  refill.nothing_expires_in_the_spiral(spiral, stock, forecast, costs, day)
 }
 
 proof fn loading_joins(items: [Date], fresh: [Date]) {

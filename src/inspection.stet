@@ -29,10 +29,6 @@ pub fn kept(findings: [Finding]) -> List<Date> {
   claim result.size == count_kept(findings)
   claim keeps_in_order(findings, 0, result)
 
-  prove every at in 0..findings.size {
-    findings == findings[..at] + [findings[at]] + findings[at + 1..]
-  }
-
   prove every at, finding in findings {
     if finding.verdict == :keep {
       findings.filter(each => each.verdict == :keep).get(count_kept(findings[..at])) == finding

@@ -83,8 +83,6 @@ pub fn Plan.at_risk_count(self) -> Size {
   contents = @contents()
   var count = 0
   for at, expires in contents {
-    invariant count == range_list(0, at).count(i => @forecast.is_at_risk(i + 1, contents[i]))
-
     if @forecast.outlook(at + 1, expires) == :waits { count += 1 }
   }
 
@@ -179,6 +177,7 @@ fn plan_front(spiral: Spiral, stock: [Lot], forecast: Forecast, costs: Costs) ->
   spec var last_tried = 0
   var best_count: Size = 0, best_rank = add_in_front(spiral, stock, 0, forecast).rank(costs)
   for count in 1..spiral.capacity + 1 {
+    // The best plan so far fits, and none that was tried is better.
     invariant add_in_front(spiral, stock, best_count, forecast).contents().size <= spiral.capacity
     invariant add_in_front(spiral, stock, best_count, forecast).added.size == best_count
     invariant last_tried == count - 1

@@ -89,6 +89,7 @@ pub fn select(stock: [Lot], ahead: Size, room: Size, forecast: Forecast) -> Sele
         == count_dated(oldest_first[..at], date)
     }
 
+    // The lots come oldest first, so no item is placed ahead of an older one that's passed over.
     invariant passes_over_none(added, leftover, ahead, room, forecast)
     invariant every date in added {
       every later in oldest_first[at..] { date.day_number() <= later.expires.day_number() }

@@ -32,9 +32,7 @@ proof fn limits_fresh_items(
   claim end - start <= most
 
   row = Row { dates: added[start..end] }
-  prove added == added[..start] + row.dates + added[end..]
   prove is_in_stock(row.dates, stock)
-  prove forecast.all_sell(ahead + start, row.dates)
 }
 
 proof fn back_is_cheapest(
@@ -57,8 +55,6 @@ proof fn back_is_cheapest(
   } by {
     theirs = rival.counts(spiral)
     contents = rival.contents(spiral)
-    prove every at, expires in after_pulling(spiral.items, rival.pulled) { contents[at] == expires }
-    prove every at, expires in rival.added { contents[theirs.kept + at] == expires }
     no_choice_keeps_more(spiral.items, rival.pulled, 0, 0, forecast)
     sales = min(contents.size, forecast.expected_sales())
     if ours.kept < sales and ours.kept + ours.added != spiral.capacity {
@@ -67,6 +63,7 @@ proof fn back_is_cheapest(
       limits_fresh_items(rival.added, start, end, theirs.kept, ours.added, stock, forecast)
     }
 
+    // Either our spiral is full, or our stock reaches as many sales as theirs.
     keeping_and_selling_more_is_no_worse(ours, theirs, spiral, forecast, costs)
   }
 }
@@ -101,12 +98,6 @@ proof fn front_is_cheapest(
     }
   } by {
     theirs = rival.counts(spiral)
-    contents = rival.contents(spiral)
-    prove every at, expires in rival.added { contents[at] == expires }
-    prove every at, expires in after_pulling(spiral.items, rival.pulled) {
-      contents[theirs.added + at] == expires
-    }
-
     sold = min(theirs.added, forecast.expected_sales())
     if sells_at_most(stock, 0, last, forecast) {
       limits_fresh_items(rival.added, 0, sold, 0, last, stock, forecast)
@@ -115,6 +106,8 @@ proof fn front_is_cheapest(
     tried = in_front(spiral, min(sold, last), forecast)
     no_choice_keeps_more(spiral.items, rival.pulled, tried.added, theirs.added, forecast)
     keeping_and_selling_more_is_no_worse(tried, theirs, spiral, forecast, costs)
+
+    // The search tried that plan, and chose ours.
     prove ours.is_no_worse(tried, spiral, forecast, costs)
   }
 }

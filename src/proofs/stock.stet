@@ -60,18 +60,15 @@ proof fn deep_places_use_up_the_stock(
     return
   }
 
-  prove every date in added[..cut] { not forecast.is_sold_by(ahead + cut + 1, date.day_number()) }
+  // What `other` has behind the cut would sell there, and what `added` has before it wouldn't.
   prove every date in other[cut..] { forecast.is_sold_by(ahead + cut + 1, date.day_number()) }
+  prove every date in added[..cut] { not forecast.is_sold_by(ahead + cut + 1, date.day_number()) }
   prove every date: Date {
     other[cut..].count(each => each == date) <= added[cut..].count(each => each == date)
   } by {
-    count_join(other[..cut], other[cut..], each => each == date)
-    count_join(added[..cut], added[cut..], each => each == date)
     if forecast.is_sold_by(ahead + cut + 1, date.day_number()) {
       prove count_dated(leftover, date) == 0
       prove added[..cut].count(each => each == date) == 0
-    } else {
-      prove other[cut..].count(each => each == date) == 0
     }
   }
 
@@ -87,8 +84,6 @@ proof fn fewer_of_each_date(few: [Date], many: [Date]) {
   claim few.size <= many.size
 
   last = few.last() else return
-  prove few.count(each => each == last) > 0
-  prove many.count(each => each == last) > 0
   if many.find_where(each => each == last) is some(at) {
     fewer_of_each_date(few[..few.size - 1], many.without(at))
   }
