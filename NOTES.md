@@ -27,3 +27,5 @@
 - Missed sales are counted through the whole day of the next visit.
 - One mistake anywhere in the file, even an unknown field, means that no plan is printed.
 - Control characters in a spiral's name are printed as U+FFFD.
+- Names are compared as they're written. Two that differ only in control characters or trailing
+  spaces are accepted, though they look alike on the sheet.

@@ -83,31 +83,48 @@ test "a refill in front pushes out an item that was safe" {
 ```
 
 A fourth argument takes `Costs`. If spirals share stock, pass one plan's `leftover` to the next.
-`Forecast.outlook` predicts the fate of a single item.
+`driver.steps_for` turns a plan into numbered pulls and batches to load, and `Forecast.outlook`
+predicts the fate of a single item.
 
 The time to plan a front-loaded spiral grows with the square of its size. One of 30 items takes
 well under a millisecond, and one of 10,000 takes about 3 seconds.
 
 ## What's proved, and what's tested
 
-Proved, of every plan that `refill.plan` returns:
+Proved, of every plan that `refill.plan` returns, for a spiral of any size:
 
 - At the expected sales rate, no item is in the spiral past its date on any day up to and including
   the next visit.
 - The spiral is never overfilled.
-- Every old item is either kept, in its order, or pulled. For each date, the fresh items added and
-  left over add up to the stock.
+- Every old item is either kept, in its order, or pulled. Fresh ones go in only at the driver's end.
+  For each date, the fresh items added and left over add up to the stock.
 - An old item is pulled only if, behind the refill and the kept items, it would expire unsold before
-  the next visit.
-- Every fresh item that's added is expected to sell by its date.
+  the next visit. The reason that's given for it is true.
+- Every fresh item that's added is expected to sell by its date, and no older one that would sell in
+  that place is left over.
+- No safe plan costs less, whichever items it pulls, and whichever fresh ones it loads, in any order.
+  None that costs the same pulls fewer. src/cheapest.stet defines that.
+- Whatever the costs, a spiral isn't left empty while the driver has an item that would sell in it.
+  One that's loaded at the back is filled until nothing that's left would sell in the next place.
+- The counts of missed sales and of items at risk are right.
+- Pulling the numbered items, and then loading the batches in order, leaves exactly the plan's
+  contents. That's proved of the steps that `driver.steps_for` returns, from which the sheet is
+  worded, and not of the printed text.
+
+Planning always ends, and doesn't panic. That proof doesn't cover time or memory: every item is held
+in a list, so a plan to load billions of them runs out of memory.
+
+All of this takes the sales rate to be exact and steady, and the file to match the machine.
 
 Only tested:
 
-- That the plan adds enough, and that no safe plan costs less. On small spirals, it's compared with
-  a model that tries every possible refill and plays out the sales day by day.
-- The reason that's given for a pull, the counts of missed sales and items at risk, and that the
-  oldest stock goes first.
-- Reading the file, and the printed sheet, including the loading order.
+- The last tie-breaks: that of the cheapest plans, it puts fewest items at risk, and then adds most.
+  So at the front, the number of spare items is only tested. Small spirals are compared with a model
+  that tries every refill, and spirals of 10 to 30 with one that searches place by place.
+- Reading the file, giving each spiral's part of it to the planner, and wording the sheet. On
+  generated machines, a test follows the command's printed sheet line by line. It must end with the
+  plan's contents, and find every reason, count and note to be true.
+- The messages for a mistake in the file, and the exit codes.
 
 Checked at run time: the ranges of the inputs, that a spiral doesn't start overfilled, and that the
 next visit is after today. The command refuses such a file, and a library caller gets a panic.
