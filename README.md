@@ -7,8 +7,8 @@ spiral before the next visit.
 
 ## The command
 
-    stet build
-    tmp/main examples/lobby.json
+    stet build src/spiral-plan/main.stet -o tmp/spiral-plan
+    tmp/spiral-plan examples/lobby.json
 
 With no file, it reads standard input. It exits with 1 for a mistake in the file, with 2 if it can't
 read the file or an option is wrong, and with 3 if it can't write the plan. The example prints:
@@ -59,13 +59,14 @@ The file is JSON, with the dates `today` and `next_visit`, and a list of `spiral
 
 ## The library
 
-`refill.plan`, in src/refill.stet, plans one spiral. It reads no files and no clock.
+Add it to your own project with `stet add DIR vending/refill`, where DIR is this folder.
+`refill.plan` plans one spiral. It reads no files and no clock.
 
 ```stet
 import time { Date }
-import ./forecast { Forecast, Visit }
-import ./refill { Spiral }
-import ./stock { Lot }
+import vending/refill { Spiral }
+import vending/refill/forecast { Forecast, Visit }
+import vending/refill/stock { Lot }
 
 fn january(day: Int) -> Date { Date.of(2027, 1, day) else panic("not a day in January") }
 
@@ -103,7 +104,7 @@ Proved, of every plan that `refill.plan` returns, for a spiral of any size:
 - Every fresh item that's added is expected to sell by its date, and no older one that would sell in
   that place is left over.
 - No safe plan costs less, whichever items it pulls, and whichever fresh ones it loads, in any order.
-  None that costs the same pulls fewer. src/cheapest.stet defines that.
+  None that costs the same pulls fewer. cheapest.stet defines that.
 - Whatever the costs, a spiral isn't left empty while the driver has an item that would sell in it.
   One that's loaded at the back is filled until nothing that's left would sell in the next place.
 - The counts of missed sales and of items at risk are right.

@@ -2,6 +2,10 @@
 # Runs the built program, $PROGRAM, on far more and far deeper spirals than any machine has.
 set -eu
 
+scratch=$(mktemp -d)
+trap 'rm -rf "$scratch"' EXIT
+cd "$scratch"
+
 # Prints a machine of identical spirals, each half full of items that expire tomorrow. A day's
 # sales would empty a full one, so the plan keeps them all and fills the other half.
 machine() {

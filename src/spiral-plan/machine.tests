@@ -1,4 +1,4 @@
-import ./samples { day, lot, visit_again_in, weekly }
+import /tests/samples { day, lot, visit_again_in, weekly }
 
 const entry = """
   \{"name": "A1", "capacity": 2, "daily_sales": 1.5, "load_end": "front",

@@ -1,5 +1,5 @@
 import ./refill { plan }
-import ./samples { day, lot, weekly }
+import ./tests/samples { day, lot, weekly }
 
 expect batches([]) == []
 

@@ -1,4 +1,7 @@
 // Plans one visit to one spiral: what to pull, and what to add. This is the library's entry point.
+
+pub module
+
 import time { Date }
 import ./cheapest { Counts, Rival }
 import ./driver { after_pulling }

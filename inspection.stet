@@ -1,4 +1,7 @@
 // Decides which of the items that are already in a spiral have to come out.
+
+pub module
+
 import time { Date }
 import ./driver { after_pulling }
 import ./forecast { Forecast }

@@ -1,4 +1,7 @@
 // Turns a plan into the steps that the sheet prints, and proves that they lead to its contents.
+
+pub module
+
 import time { Date }
 import ./forecast { Forecast }
 import ./inspection { Finding, Reason, kept }

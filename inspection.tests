@@ -1,4 +1,4 @@
-import ./samples { day, weekly }
+import ./tests/samples { day, weekly }
 
 // Judges items that expire on these days, at one sale a day.
 fn verdicts(days: [Int], fresh_ahead: Size = 0) -> List<Verdict> {

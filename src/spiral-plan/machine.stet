@@ -1,9 +1,9 @@
 // Reads a machine's contents from JSON. README.md describes the format.
 import json { Json }
+import refill { Capacity, Costs, End, Spiral }
 import time { Date }
-import ./forecast { DailySales, Forecast, Visit }
-import ./refill { Capacity, Costs, End, Spiral }
-import ./stock { Lot }
+import refill/forecast { DailySales, Forecast, Visit }
+import refill/stock { Lot }
 
 pub data Machine { visit: Visit, slots: List<Slot> }
 

@@ -1,7 +1,7 @@
 // Checks the planner against two models, which call none of the library. One tries everything that
 // a driver could do, and so needs a small spiral. The other reaches real sizes.
 import random
-import ./refill { End }
+import refill { End }
 import ./worlds { Carton, Score, World, full_size_world, million }
 
 type Day = Int where -1 <= it <= 8

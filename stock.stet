@@ -1,4 +1,7 @@
 // Chooses which fresh items to load.
+
+pub module
+
 import time { Date }
 import ./forecast { Forecast }
 

@@ -2,9 +2,9 @@
 // playing the sales out a day at a time. Dates are Ints, counted from the visit. Only `plan` and
 // `check` call the library.
 import random { Rng }
+import refill { Costs, End, Plan, Spiral }
 import time
-import ./forecast { DailySales, Forecast }
-import ./refill { Costs, End, Plan, Spiral }
+import refill/forecast { DailySales, Forecast }
 import ./samples { day, lot, visit_again_in }
 
 pub const million = 1_000_000

@@ -1,7 +1,7 @@
 // These tests run the real main on a simulated machine.
 import server/scenarios { CommandResult, run_command, start_command }
 
-const lobby_json: [u8] = embed "../examples/lobby.json"
+const lobby_json: [u8] = embed "../../examples/lobby.json"
 
 const lobby_sheet = """
   Visit on 2027-01-06. Next visit on 2027-01-13.

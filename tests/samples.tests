@@ -1,8 +1,8 @@
 // Short ways to write dates and forecasts in tests. Days are counted from the visit, which is
 // day 0.
 import time { Date }
-import ./forecast { DailySales, Forecast, Visit }
-import ./stock { Count, Lot }
+import refill/forecast { DailySales, Forecast, Visit }
+import refill/stock { Count, Lot }
 
 pub fn day(number: Int) -> Date {
   today = Date.of(2027, 1, 6) else panic("that's a date")

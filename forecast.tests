@@ -1,4 +1,4 @@
-import ./samples { day, weekly }
+import ./tests/samples { day, weekly }
 
 test "an item sells if its turn comes by the end of its last good day" {
   expect weekly(2).outlook(6, day(3)) == :sells

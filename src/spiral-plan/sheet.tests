@@ -4,8 +4,8 @@ import random
 import time { Date }
 import server/scenarios { run_command }
 import ./main
-import ./samples { day }
-import ./worlds { World, day_number, full_size_world, million }
+import /tests/samples { day }
+import /tests/worlds { World, day_number, full_size_world, million }
 
 fn entry(name: Str, world: World) -> Text {
   rate = world.sales_in_a_million_days

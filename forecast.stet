@@ -2,6 +2,9 @@
 //
 // Places count from 1, at the front. An item is good through the day that's printed on it. The
 // driver may come at any hour, so no sales are counted on for the rest of the day of the visit.
+
+pub module
+
 import time { Date }
 
 // Items sold in a day, such as 0.25 for one every four days.

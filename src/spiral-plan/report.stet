@@ -1,9 +1,9 @@
 // Words a machine's plan for the driver.
 import printf
-import ./driver { Batch }
-import ./inspection { Reason }
+import refill { Plan }
+import refill/driver { Batch }
+import refill/inspection { Reason }
 import ./machine { Machine, Slot }
-import ./refill { Plan }
 
 table explain(reason: Reason) -> Str {
   :expired  => "already expired"

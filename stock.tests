@@ -1,4 +1,4 @@
-import ./samples { day, lot, weekly }
+import ./tests/samples { day, lot, weekly }
 
 test "the oldest stock goes first, in whatever order it's listed" {
   selection = select([lot(5, expires: 20), lot(2, expires: 10)], 0, 3, weekly(1))

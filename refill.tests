@@ -1,5 +1,5 @@
 import ./forecast { DailySales }
-import ./samples { day, lot, weekly }
+import ./tests/samples { day, lot, weekly }
 
 fn loaded_at_back(capacity: Capacity, days: [Int]) -> Spiral {
   Spiral { capacity, load_end: :back, items: days.map(day) }

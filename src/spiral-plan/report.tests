@@ -1,6 +1,6 @@
-import ./refill { Costs, End, Spiral }
-import ./samples { day, lot, weekly }
-import ./stock { Lot }
+import refill { Costs, End, Spiral }
+import refill/stock { Lot }
+import /tests/samples { day, lot, weekly }
 
 // A spiral with room for four, which sells one a day.
 fn slot_with(load_end: End, days: [Int], stock: [Lot]) -> Slot {

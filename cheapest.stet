@@ -1,5 +1,8 @@
 // Says what it means that no safe plan costs less. Only claims use these definitions, and they call
 // no code of the planner's.
+
+pub module
+
 import time { Date }
 import ./driver { after_pulling, steps_for }
 import ./forecast { Forecast }
