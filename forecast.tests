@@ -1,3 +1,5 @@
+import sim
+import tasks
 import ./tests/samples { day, weekly }
 
 test "an item sells if its turn comes by the end of its last good day" {
@@ -21,6 +23,12 @@ test "an item that won't sell may wait if it's still good on the day of the next
   expect weekly(0).outlook(1, day(6)) == :spoils
   expect weekly(0).outlook(1, day(7)) == :waits
   expect weekly(1).outlook(9, day(8)) == :waits
+}
+
+test "a caller who counts places from 0 is stopped, and isn't told that an expired item sells" {
+  sim.allow_panics(1)
+  place = each(0, -1)
+  expect tasks.isolated(() => weekly(1).outlook(place, day(-1))) fails tasks.StopReport { .. }
 }
 
 test "the highest rate over the longest time doesn't overflow" {
