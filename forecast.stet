@@ -71,6 +71,11 @@ pub fn Forecast.outlook(self, place: Int, expires: Date) -> Outlook {
   claim (result == :sells) == @is_sold_by(place, expires.day_number())
   claim (result != :spoils) == @is_safe(place, expires)
 
+  // The harms, without the rule above: counting on an item that's already past its date, or on a
+  // sale where there are none.
+  claim if expires.day_number() < @visit.today.day_number() { result == :spoils }
+  claim if @daily_sales.units == 0 { result != :sells }
+
   if place <= @sales_through(expires) { return :sells }
   if time.days_between(@visit.next, expires) >= 0 { :waits } else { :spoils }
 }
