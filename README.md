@@ -85,7 +85,7 @@ test "a refill in front pushes out an item that was safe" {
 
 A fourth argument takes `Costs`. If spirals share stock, pass one plan's `leftover` to the next.
 `driver.steps_for` turns a plan into numbered pulls and batches to load, and `Forecast.outlook`
-predicts the fate of a single item.
+predicts the fate of a single item from its place, which is 1 at the front.
 
 The time to plan a front-loaded spiral grows with the square of its size. One of 30 items takes
 well under a millisecond, and one of 10,000 takes about 3 seconds.

@@ -1,7 +1,7 @@
 // Predicts whether an item will sell before it expires, from its place in the spiral.
 //
-// Places count from 1, at the front. An item is good through the day that's printed on it. The
-// driver may come at any hour, so no sales are counted on for the rest of the day of the visit.
+// An item is good through the day that's printed on it. The driver may come at any hour, so no
+// sales are counted on for the rest of the day of the visit.
 
 pub module
 
@@ -11,6 +11,9 @@ import time { Date }
 pub type DailySales = Decimal(6) where 0 <= it
 
 const units_per_sale = 1_000_000
+
+// Where an item is in a spiral. The front one is at 1.
+pub type Place = Int where 1 <= it
 
 pub data Visit { today: Date, next: Date } where today < next, "the next visit must be after today"
 
@@ -67,7 +70,7 @@ pub fn Forecast.demand(self) -> i128 {
   @sales_through(@visit.next)
 }
 
-pub fn Forecast.outlook(self, place: Int, expires: Date) -> Outlook {
+pub fn Forecast.outlook(self, place: Place, expires: Date) -> Outlook {
   claim (result == :sells) == @is_sold_by(place, expires.day_number())
   claim (result != :spoils) == @is_safe(place, expires)
 
