@@ -38,6 +38,21 @@ test "two spirals can't share a name" {
   expect read(file_with("{entry}, {entry}")) fails RepeatedName { name: "A1" }
 }
 
+// The names are written as they would be in JSON.
+fn file_naming(names: [Str]) -> Text {
+  file_with(names.map(name => entry.replace("A1", name)).join(", "))
+}
+
+test "two spirals can't have names that print alike" {
+  (first, second) =
+    each(("A1", "A1 "), ("A1", `A1\u200b`), (`Caf\u00e9`, `Cafe\u0301`), (`A\u0001`, `A\u0002`))
+
+  expect read(file_naming([first, second])) fails RepeatedName { .. }
+}
+
+// A soft hyphen prints as nothing.
+expect complaint("A1", `\u00ad`) == `"spirals[0].name": can't be blank`
+
 expect complaint("2027-01-13", "2027-01-06") == `next_visit must be after today`
 
 expect complaint(`"capacity": 2`, `"capacity": 1`)
