@@ -1,3 +1,4 @@
+import random { Rng }
 import /tests/samples { day, lot, visit_again_in, weekly }
 
 const entry = """
@@ -39,7 +40,7 @@ test "two spirals can't share a name" {
 }
 
 // The names are written as they would be in JSON.
-fn file_naming(names: [Str]) -> Text {
+fn file_naming(names: [Text]) -> Text {
   file_with(names.map(name => entry.replace("A1", name)).join(", "))
 }
 
@@ -48,6 +49,60 @@ test "two spirals can't have names that print alike" {
     each(("A1", "A1 "), ("A1", `A1\u200b`), (`Caf\u00e9`, `Cafe\u0301`), (`A\u0001`, `A\u0002`))
 
   expect read(file_naming([first, second])) fails RepeatedName { .. }
+}
+
+// Each row is one thing that a driver can read, in the ways that a file can spell it.
+const spellings: List<List<Text>> = [
+  ["E", "e"],
+  [`\u00e9`, `e\u0301`, `\u00c9`, `e\u00ad\u0301`],
+  ["1"],
+  [`\ufffd`, `\u0001`, `\u001b`, `\u202e`],
+]
+
+const spaces: List<Text> = [" ", "  ", `\u00a0`, `\u3000`, ` \u200b `]
+const unseen: List<Text> = ["", "", `\u200b`, `\u00ad`, `\ufeff`, `\ufe0f`]
+
+fn pick(edit rng: Rng, choices: [Text]) -> Text { choices[rng.below(choices.size)] }
+
+// A heading is a list of words, and a word is a list of rows of `spellings`.
+fn draw_heading(edit rng: Rng) -> List<List<Int>> {
+  var words = List<List<Int>>()
+  for _ in 0..rng.between(1, 2) {
+    var word = List<Int>()
+    for _ in 0..rng.between(1, 2) { word.push(rng.below(spellings.size)) }
+    words.push(word)
+  }
+
+  words
+}
+
+fn spell(edit rng: Rng, heading: [List<Int>]) -> Text {
+  var name = ""
+  for at, word in heading {
+    if at > 0 or rng.chance(0.3) { name.add(pick(edit rng, spaces)) }
+    for row in word {
+      name.add(pick(edit rng, spellings[row]) + pick(edit rng, unseen))
+    }
+  }
+
+  if rng.chance(0.3) { name.add(pick(edit rng, spaces)) }
+  name
+}
+
+test "names are refused just when the driver would read two of them the same" (seed: u64) {
+  var rng = random.new(seed), headings = Set<List<List<Int>>>(), names = List<Text>()
+  for _ in 0..rng.between(2, 6) {
+    heading = draw_heading(edit rng)
+    headings.add(heading)
+    names.push(spell(edit rng, heading))
+  }
+
+  file = file_naming(names)
+  if headings.size < names.size {
+    expect read(file) fails RepeatedName { .. }
+  } else {
+    expect read(file).slots.size == names.size
+  }
 }
 
 // A soft hyphen prints as nothing.
