@@ -27,5 +27,6 @@
 - Missed sales are counted through the whole day of the next visit.
 - One mistake anywhere in the file, even an unknown field, means that no plan is printed.
 - Control characters in a spiral's name are printed as U+FFFD.
-- Names are compared as they're written. Two that differ only in control characters or trailing
-  spaces are accepted, though they look alike on the sheet.
+- Two names read the same if they differ only in case, in how wide a space is, in spaces at the
+  ends, in invisible characters, in how an accent was typed, or in which control character they
+  have. Different letters that look alike, such as a Latin and a Cyrillic A, count as different.

@@ -38,7 +38,7 @@ The file is JSON, with the dates `today` and `next_visit`, and a list of `spiral
 
 | Field | Meaning |
 |-|-|
-| `name` | What the driver calls it. No two may be the same. |
+| `name` | What the driver calls it. No two may read the same, as `"A1"` and `"a1 "` do. |
 | `capacity` | How many items it holds, at least 1. |
 | `daily_sales` | Expected sales a day, with up to 6 decimal places. |
 | `load_end` | `"front"` or `"back"`. |

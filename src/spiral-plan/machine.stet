@@ -1,7 +1,9 @@
 // Reads a machine's contents from JSON. README.md describes the format.
 import json { Json }
+import printf
 import refill { Capacity, Costs, End, Spiral }
 import time { Date }
+import unicode
 import refill/forecast { DailySales, Forecast, Visit }
 import refill/stock { Lot }
 
@@ -11,13 +13,23 @@ pub data Machine { visit: Visit, slots: List<Slot> }
 pub data Slot { name: Text, spiral: Spiral, stock: List<Lot>, forecast: Forecast, costs: Costs }
 
 // Two spirals with one name would leave the driver to guess which instructions are for which.
-pub data RepeatedName { name: Text }
+pub data RepeatedName { earlier: Text, name: Text }
 
 RepeatedName is Shown {
-  fn text(self) -> LogLine { "two spirals are named {@name}" }
+  fn text(self) -> LogLine {
+    if @earlier == @name { return "two spirals are named {@name}" }
+    "two spirals have names that read the same: {@earlier} and {@name}"
+  }
 }
 
-type Name = Text where not it.is_blank(), "can't be blank"
+type Name = Text where not it.is_blank() and not reading_of(it).is_empty(), "can't be blank"
+
+// Returns a key that two names share if a driver would read them the same on the sheet.
+fn reading_of(name: Str) -> Text {
+  printed = printf.replace_control_chars(name)
+  visible = unicode.split_where(printed, unicode.is_default_ignorable).join("")
+  unicode.name_key(unicode.words(visible).join(" "))
+}
 
 data MachineFile { today: Date, next_visit: Date, spirals: List<SpiralEntry> }
   where today < next_visit, "next_visit must be after today"
@@ -39,10 +51,14 @@ pub fn read(source: [u8]) -> Machine {
   file = json.decode_strict<MachineFile>(source)
   visit = Visit { today: file.today, next: file.next_visit }
 
-  var slots = List<Slot>(), names = Set<Text>()
+  var slots = List<Slot>(), names_by_reading = Map<Text, Text>()
   for entry in file.spirals {
-    if names.has(entry.name) { fail RepeatedName { name: entry.name } }
-    names.add(entry.name)
+    reading = reading_of(entry.name)
+    if names_by_reading.get(reading) is some(earlier) {
+      fail RepeatedName { earlier, name: entry.name }
+    }
+
+    names_by_reading[reading] = entry.name
     slots.push(Slot {
       name: entry.name,
       spiral: Spiral { capacity: entry.capacity, load_end: entry.load_end, items: entry.items },

@@ -36,7 +36,7 @@ test "fresh stock and costs may be left out" {
 }
 
 test "two spirals can't share a name" {
-  expect read(file_with("{entry}, {entry}")) fails RepeatedName { name: "A1" }
+  expect read(file_with("{entry}, {entry}")) fails RepeatedName { earlier: "A1", name: "A1" }
 }
 
 // The names are written as they would be in JSON.
@@ -105,7 +105,8 @@ test "names are refused just when the driver would read two of them the same" (s
   }
 }
 
-// A soft hyphen prints as nothing.
+// A direction mark prints as U+FFFD, but a soft hyphen prints as nothing.
+expect complaint("A1", `\u202e`) == "accepted"
 expect complaint("A1", `\u00ad`) == `"spirals[0].name": can't be blank`
 
 expect complaint("2027-01-13", "2027-01-06") == `next_visit must be after today`
@@ -140,3 +141,6 @@ expect complaint(`"items": ["2027-01-08", "2027-01-07"],`, "") == `"spirals[0].i
 expect complaint(`"fresh"`, `"items": [], "fresh"`) == `"spirals[0].items": appears twice`
 
 expect complaint(`"spirals": [`, `"spirals": [` + entry + ",") == "two spirals are named A1"
+
+expect complaint(`"spirals": [`, `"spirals": [` + entry.replace("A1", "A1 ") + ",")
+  == `two spirals have names that read the same: "A1 " and A1`
