@@ -55,6 +55,10 @@ pub fn steps_for(plan: Plan) -> Steps {
       == Finding { expires: pull.expires, verdict: :pull(pull.reason) }
   }
 
+  // The pulls run from front to back, so no item is named twice. No batch is empty.
+  claim every at in 1..result.pulls.size { result.pulls[at - 1].number < result.pulls[at].number }
+  claim every batch in result.batches { batch.count > 0 }
+
   proof loading_joins(kept(plan.findings), plan.loading_order())
   Steps {
     pulls: pulls(plan.findings),
@@ -66,6 +70,7 @@ pub fn steps_for(plan: Plan) -> Steps {
 fn pulls(findings: [Finding]) -> List<Pull> {
   claim after_pulling(findings.map(finding => finding.expires), result.map(pull => pull.number))
     == kept(findings)
+  claim every at in 1..result.size { result[at - 1].number < result[at].number }
 
   var pulls = List<Pull>()
   for at, finding in findings {
@@ -90,6 +95,7 @@ fn pulls(findings: [Finding]) -> List<Pull> {
 
 pub fn batches(dates: [Date]) -> List<Batch> {
   claim unpacked(result) == dates
+  claim every batch in result { batch.count > 0 }
 
   var batches = List<Batch>()
   for at, expires in dates {
