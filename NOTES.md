@@ -8,6 +8,13 @@
 - **Can the driver pull an item from the middle of a spiral?** We assume so, and that the others
   close up and keep their order. The driver never rearranges them.
 - **Do spirals share fresh stock?** The spec gives it for one spiral, so each has its own.
+- **Should a front-loaded spiral get spare items?** It does, as cover for a busy week, but they can
+  be in the way later. Take a spiral of 20 that sells exactly 1 a day, with weekly visits and stock
+  that lasts 30 days. In 52 visits, the plans throw away 24 items. Loading just 7 a week would waste
+  none and miss no sale, but would leave no cover if sales ran above the forecast.
+- **How large can a spiral be?** The spec gives no limit, so we set none. If its capacity, sales and
+  stock are all absurdly large, the command runs out of memory or seems to hang. A limit on capacity
+  would make that a mistake in the file.
 
 ## Rules that must always hold
 1. At the expected sales rate, nothing expires in a spiral before the next visit. That includes an

@@ -56,6 +56,8 @@ The file is JSON, with the dates `today` and `next_visit`, and a list of `spiral
   lowest cost in pulled items and missed sales. Raise `missed_sale` to keep a spiral fuller, or
   `pulled_item` to waste less. On a tie, the old items stay.
 - Beyond the expected sales, it adds spare items as long as they put no item at risk of not selling.
+- It plans one visit at a time. At the front, a spare item that's loaded now may be in the way of a
+  later refill, and cost a pull or a sale then. NOTES.md has an example.
 
 ## The library
 
@@ -103,19 +105,25 @@ Proved, of every plan that `refill.plan` returns, for a spiral of any size:
   the next visit. The reason that's given for it is true.
 - Every fresh item that's added is expected to sell by its date, and no older one that would sell in
   that place is left over.
-- No safe plan costs less, whichever items it pulls, and whichever fresh ones it loads, in any order.
-  None that costs the same pulls fewer. cheapest.stet defines that.
+- No safe plan costs less in items pulled now and sales missed through the next visit, whichever
+  items it pulls, and whichever fresh ones it loads, in any order. None that costs the same pulls
+  fewer. cheapest.stet defines that.
 - Whatever the costs, a spiral isn't left empty while the driver has an item that would sell in it.
-  One that's loaded at the back is filled until nothing that's left would sell in the next place.
+  One that's loaded at the back is filled until it's full, or nothing that's left would sell in the
+  next place.
 - The counts of missed sales and of items at risk are right.
 - Pulling the numbered items, and then loading the batches in order, leaves exactly the plan's
-  contents. That's proved of the steps that `driver.steps_for` returns, from which the sheet is
-  worded, and not of the printed text.
+  contents, and no item is named twice. That's proved of the steps that `driver.steps_for` returns,
+  from which the sheet is worded, and not of the printed text.
 
-Planning always ends, and doesn't panic. That proof doesn't cover time or memory: every item is held
-in a list, so a plan to load billions of them runs out of memory.
+`Forecast.outlook` is proved never to count on an expired item, or on a sale where there are none.
 
-All of this takes the sales rate to be exact and steady, and the file to match the machine.
+Planning always ends, and doesn't panic. That proof doesn't cover time or memory. A plan to load
+billions of items runs out of memory at the back, and at the front it would run for years.
+
+All of this takes the sales rate to be exact and steady, and the file to match the machine. "Will
+sell by its date" also assumes that no later visit loads anything in front of the item. If one does,
+that visit's plan judges it again.
 
 Only tested:
 
@@ -125,7 +133,8 @@ Only tested:
 - Reading the file, giving each spiral's part of it to the planner, and wording the sheet. On
   generated machines, a test follows the command's printed sheet line by line. It must end with the
   plan's contents, and find every reason, count and note to be true.
-- The messages for a mistake in the file, and the exit codes.
+- Refusing names that read the same, the messages for a mistake in the file, and the exit codes.
+- That another project can add the library, and run the example above.
 
 Checked at run time: the ranges of the inputs, that a spiral doesn't start overfilled, and that the
 next visit is after today. The command refuses such a file, and a library caller gets a panic.

@@ -93,7 +93,8 @@ pub fn Plan.at_risk_count(self) -> Size {
 }
 
 // Returns the safe plan that costs least. Of those, it's the one that pulls fewest items, then puts
-// fewest at risk, and then adds most. So it loads spare items only where they cause no waste.
+// fewest at risk, and then adds most. It doesn't look ahead to later refills, so spare items in
+// front may still cost a pull or a sale at a later visit.
 pub fn plan(spiral: Spiral, stock: [Lot], forecast: Forecast, costs: Costs = Costs {}) -> Plan {
   claim never panics
   claim terminates

@@ -158,9 +158,9 @@ test "no safe plan for a spiral of 10 to 30 has a better score" (seed: u64) {
   world.check(best_score_by_rows(world))
 }
 
-// The planner stops at the first count that would overfill the spiral, which is 2 here. Larger
-// counts fit again, since they force old items out.
-test "stopping at a full spiral misses nothing, though more fresh items would fit later" {
+// The planner stops at the first count that would overfill the spiral, which is 2 here. The model
+// tries larger counts too, and pulls good items to make room for them.
+test "stopping at a full spiral misses nothing, though more pulls would make room" {
   world = World {
     capacity: 20,
     items: List.filled_by(19, ahead => ahead + 3),
