@@ -1,34 +1,30 @@
 # Notes
 
 ## Open questions about the spec
-- **Is an item good on the date that's printed on it?** We take it to be good through that day. So
-  an item that's dated the day of the next visit may wait for that visit.
-- **At what hour does the driver come?** The spec doesn't say, so we count on no sales for the rest
-  of the day of the visit. An item that's dated today is always pulled.
-- **Can the driver pull an item from the middle of a spiral?** We assume so, and that the others
-  close up and keep their order. The driver never rearranges them.
-- **Do spirals share fresh stock?** The spec gives it for one spiral, so each has its own.
-- **Should a front-loaded spiral get spare items?** It does, as cover for a busy week, but they can
-  be in the way later. Take a spiral of 20 that sells exactly 1 a day, with weekly visits and stock
-  that lasts 30 days. In 52 visits, the plans throw away 24 items. Loading just 7 a week would waste
-  none and miss no sale, but would leave no cover if sales ran above the forecast.
-- **How large can a spiral be?** The spec gives no limit, so we set none. If its capacity, sales and
-  stock are all absurdly large, the command runs out of memory or seems to hang. A limit on capacity
-  would make that a mistake in the file.
+None.
 
 ## Rules that must always hold
-1. At the expected sales rate, nothing expires in a spiral before the next visit. That includes an
-   older item that now has fresh ones in front of it.
-2. A spiral never holds more than its capacity.
+1. However unevenly sales come, nothing expires in a spiral before the next visit, so long as each
+   day's running total is at least the slow rate's. That includes an older item that now has fresh
+   ones in front of it. The slow rate is `daily_sales` unless `slow_sales` is given.
+2. With any rates, a spiral never holds more than its capacity.
 3. Every item that was in the spiral is either kept or pulled, and the kept ones stay in order.
    Fresh ones go in only at the end that the driver loads.
 4. Every fresh item is either added or left over. The plan never adds one that the driver lacks.
-5. A fresh item is added only if it's expected to sell before it expires.
-6. Nothing is thrown away or left unfilled for no reason: no other safe plan costs less in pulled
-   items and missed sales.
+5. A fresh item is added only if it's expected to sell by its date, at `daily_sales`.
+6. Nothing is thrown away or left unfilled for no reason. An old item is pulled only if it isn't
+   safe at the slow rate. No other plan that's safe at that rate costs less in pulled items and
+   missed sales, which are counted at `daily_sales`.
+7. A plan that adds anything leaves no more items than the cover, which is `busy_sales` times the
+   days until the next visit, rounded up.
+8. Giving a busy rate never changes which items are pulled, and never adds an expected missed sale.
 
 ## Other rules that a user would notice
-- A spiral is left empty if no fresh item would sell in time, as when `daily_sales` is 0.
+- The driver may pull from the middle of a spiral. The other items close up, and keep their order.
+- Each spiral in a file has its own fresh stock.
+- Capacity has no upper limit.
+- A spiral is left empty if no fresh item would safely sell in time, as when `daily_sales` is 0.
+- A rate that isn't wanted is left out of the file. A `null` is a mistake, as for any other field.
 - An item that won't sell by its date, but lasts until the next visit, stays until then. The sheet
   has a note of how many there are.
 - Missed sales are counted through the whole day of the next visit.
