@@ -17,7 +17,11 @@ pub type Place = Int where 1 <= it
 
 pub data Visit { today: Date, next: Date } where today < next, "the next visit must be after today"
 
-pub data Forecast { visit: Visit, daily_sales: DailySales }
+pub data Forecast {
+  visit: Visit,
+  daily_sales: DailySales,
+  slow_sales: DailySales? = none,  // decides what's safe, and is daily_sales if it's none
+} where (slow_sales else daily_sales) <= daily_sales, "slow_sales can't be above daily_sales"
 
 // What's expected to become of an item, if it's left where it is.
 pub type Outlook =
@@ -31,19 +35,32 @@ pub spec fn Forecast.is_sold_by(self, place: Int, day: Int) -> Bool {
   place * 1_000_000 <= @daily_sales.units * days_of_sales
 }
 
-// Says whether an item is sold by the end of its last good day, or lasts until the next visit.
+// The same, at the slow rate.
+pub spec fn Forecast.is_sold_slowly_by(self, place: Int, day: Int) -> Bool {
+  days_of_sales = max(day - @visit.today.day_number(), 0)
+  place * 1_000_000 <= (@slow_sales else @daily_sales).units * days_of_sales
+}
+
+// Says whether an item is sold by the end of its last good day even at the slow rate, or lasts
+// until the next visit.
 pub spec fn Forecast.is_safe(self, place: Int, expires: Date) -> Bool {
-  @is_sold_by(place, expires.day_number()) or expires.day_number() >= @visit.next.day_number()
+  @is_sold_slowly_by(place, expires.day_number())
+    or expires.day_number() >= @visit.next.day_number()
+}
+
+// Says whether a fresh item may go in a place: it's safe there, and expected to sell by its date.
+pub spec fn Forecast.sells_safely(self, place: Int, expires: Date) -> Bool {
+  @is_safe(place, expires) and @is_sold_by(place, expires.day_number())
 }
 
 // Says whether an item lasts until the next visit, but is too far back to sell by its date.
 pub spec fn Forecast.is_at_risk(self, place: Int, expires: Date) -> Bool {
-  @is_safe(place, expires) and not @is_sold_by(place, expires.day_number())
+  expires.day_number() >= @visit.next.day_number() and not @is_sold_by(place, expires.day_number())
 }
 
-// Says that each of `dates` sells in time, if they're in that order behind `ahead` other items.
+// Says that each of `dates` sells safely, if they're in that order behind `ahead` other items.
 pub spec fn Forecast.all_sell(self, ahead: Int, dates: [Date]) -> Bool {
-  every at, expires in dates { @is_sold_by(ahead + at + 1, expires.day_number()) }
+  every at, expires in dates { @sells_safely(ahead + at + 1, expires) }
 }
 
 // The number of whole sales from tomorrow through the day of the next visit.
@@ -70,9 +87,31 @@ pub fn Forecast.demand(self) -> i128 {
   @sales_through(@visit.next)
 }
 
+// Returns the forecast that expects sales to run at the slow rate.
+pub fn Forecast.slowed(self) -> Forecast {
+  Forecast { visit: @visit, daily_sales: @slow_sales else @daily_sales }
+}
+
+// Says whether an item may be left at `place` until the next visit.
+pub fn Forecast.can_stay(self, place: Place, expires: Date) -> Bool {
+  claim result == @is_safe(place, expires)
+
+  @slowed().outlook(place, expires) != :spoils
+}
+
+// Returns the deepest place where a fresh item may go, or 0 if there's none.
+pub fn Forecast.deepest_place(self, expires: Date) -> i128 {
+  claim result >= 0
+  claim every place: Int { (place <= result) == @sells_safely(place, expires) }
+
+  if expires < @visit.next { @slowed().sales_through(expires) } else { @sales_through(expires) }
+}
+
+// Predicts an item's fate at `daily_sales`. For the slow rate, ask `slowed()`.
 pub fn Forecast.outlook(self, place: Place, expires: Date) -> Outlook {
   claim (result == :sells) == @is_sold_by(place, expires.day_number())
-  claim (result != :spoils) == @is_safe(place, expires)
+  claim (result == :waits) == @is_at_risk(place, expires)
+  claim if @slow_sales is none { (result != :spoils) == @is_safe(place, expires) }
 
   // The harms, without the rule above: counting on an item that's already past its date, or on a
   // sale where there are none.

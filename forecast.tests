@@ -1,6 +1,6 @@
 import sim
 import tasks
-import ./tests/samples { day, weekly }
+import ./tests/samples { day, slow_weekly, weekly }
 
 test "an item sells if its turn comes by the end of its last good day" {
   expect weekly(2).outlook(6, day(3)) == :sells
@@ -38,4 +38,18 @@ test "the highest rate over the longest time doesn't overflow" {
   forecast = Forecast { visit, daily_sales: DailySales.units(Int.max_value()) }
   expect forecast.demand() > Int.max_value()
   expect forecast.outlook(Int.max_value(), last) == :sells
+}
+
+test "the slow rate decides what can stay, and the daily rate what's expected" {
+  forecast = slow_weekly(1, 0.5)
+  expect forecast.can_stay(2, day(4)) and not forecast.can_stay(3, day(4))
+  expect forecast.can_stay(50, day(7))
+  expect forecast.outlook(3, day(4)) == :sells
+  expect forecast.slowed().outlook(3, day(4)) == :spoils
+  expect forecast.demand() == 7
+}
+
+test "a caller whose slow rate is above the daily rate is stopped" {
+  sim.allow_panics(1)
+  expect tasks.isolated(() => slow_weekly(1, each(1.000001, 2))) fails tasks.StopReport { .. }
 }

@@ -6,6 +6,7 @@ import time { Date }
 import ./driver { after_pulling }
 import ./forecast { Forecast }
 
+// Why an item isn't safe at the slow rate.
 pub type Reason =
   | expired   // It's already past its date.
   | too_slow  // It would expire unsold before the next visit, even with no refill.
@@ -93,8 +94,8 @@ pub fn inspect(items: [Date], fresh_ahead: Size, forecast: Forecast) -> List<Fin
     invariant kept_with_no_refill == most_kept(items[..at], 0, forecast)
     invariant gives_true_reasons(findings, items, forecast)
 
-    was_safe = forecast.outlook(kept_with_no_refill + 1, expires) != :spoils
-    is_safe = forecast.outlook(fresh_ahead + kept_so_far + 1, expires) != :spoils
+    was_safe = forecast.can_stay(kept_with_no_refill + 1, expires)
+    is_safe = forecast.can_stay(fresh_ahead + kept_so_far + 1, expires)
     if was_safe { kept_with_no_refill += 1 }
     if is_safe { kept_so_far += 1 }
 

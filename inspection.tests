@@ -1,4 +1,4 @@
-import ./tests/samples { day, weekly }
+import ./tests/samples { day, slow_weekly, weekly }
 
 // Judges items that expire on these days, at one sale a day.
 fn verdicts(days: [Int], fresh_ahead: Size = 0) -> List<Verdict> {
@@ -28,4 +28,10 @@ test "the refill isn't blamed for an item that would have been pulled anyway" {
 
 test "no delay spoils an item that lasts until the next visit" {
   expect verdicts([6, 7], fresh_ahead: 50) == [:pull(:delayed), :keep]
+}
+
+test "items are judged at the slow rate, and so is what would have stayed with no refill" {
+  findings = inspect([1, 2, 4, 7].map(day), 1, slow_weekly(1, 0.5))
+  expect findings.map(finding => finding.verdict)
+    == [:pull(:too_slow), :pull(:delayed), :keep, :keep]
 }

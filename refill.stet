@@ -99,10 +99,10 @@ pub fn plan(spiral: Spiral, stock: [Lot], forecast: Forecast, costs: Costs = Cos
   claim never panics
   claim terminates
 
-  // Every item either sells by its date, or is still good at the next visit.
+  // Every item either sells by its date at the slow rate, or is still good at the next visit.
   claim every at, expires in result.contents() { forecast.is_safe(at + 1, expires) }
 
-  // An item is pulled only if it would otherwise spoil.
+  // An item is pulled only if it would otherwise spoil at that rate.
   claim match spiral.load_end {
     :front => pulls_only_unsafe(result.findings, result.added.size, forecast)
     :back => pulls_only_unsafe(result.findings, 0, forecast)
@@ -144,7 +144,7 @@ pub fn plan(spiral: Spiral, stock: [Lot], forecast: Forecast, costs: Costs = Cos
     }
   }
 
-  // Whatever the costs, a spiral isn't left empty while the driver has an item that would sell.
+  // Whatever the costs, a spiral isn't left empty while the driver has one that sells safely.
   claim if has_one_to_sell(stock, 0, forecast) {
     count_kept(result.findings) + result.added.size > 0
   }

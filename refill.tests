@@ -1,5 +1,5 @@
 import ./forecast { DailySales }
-import ./tests/samples { day, lot, weekly }
+import ./tests/samples { day, lot, slow_weekly, weekly }
 
 fn loaded_at_back(capacity: Capacity, days: [Int]) -> Spiral {
   Spiral { capacity, load_end: :back, items: days.map(day) }
@@ -75,4 +75,16 @@ test "the largest capacity, rate and costs don't overflow" {
   costs = Costs { pulled_item: most, missed_sale: most }
   result = plan(loaded_in_front(1 << 56, [0, 1]), [lot(3, expires: 2)], forecast, costs)
   expect result.contents() == [2, 2, 2, 1].map(day)
+}
+
+test "a spiral is left empty if nothing is safe at the slow rate, whatever that costs" {
+  spiral = Spiral { capacity: 6, load_end: each(End.all), items: [day(6)] }
+  result = plan(spiral, [lot(5, expires: 6)], slow_weekly(1, 0), Costs { missed_sale: 1000 })
+  expect result.contents().is_empty()
+  expect result.missed_sales() == 7
+}
+
+test "an item isn't at risk if it's only slow sales that wouldn't reach it" {
+  result = plan(loaded_in_front(20, [10, 10]), [lot(20, expires: 30)], slow_weekly(1, 0.1))
+  expect (result.added.size, result.at_risk_count()) == (8, 0)
 }

@@ -29,8 +29,8 @@ pub spec fn is_in_stock(dates: [Date], stock: [Lot]) -> Bool {
   }
 }
 
-// Says that an item is left over only if each of the `room` places where it would sell has been
-// given to one that's at least as old.
+// Says that an item is left over only if each of the `room` places where it would sell safely has
+// been given to one that's at least as old.
 pub spec fn passes_over_none(
   added: [Date],
   leftover: [Lot],
@@ -40,23 +40,23 @@ pub spec fn passes_over_none(
 ) -> Bool {
   every lot in leftover {
     lot.count > 0 and every at in 0..room {
-      if forecast.is_sold_by(ahead + at + 1, lot.expires.day_number()) {
+      if forecast.sells_safely(ahead + at + 1, lot.expires) {
         at < added.size and added[at].day_number() <= lot.expires.day_number()
       }
     }
   }
 }
 
-// Says that some item in `stock` would sell in time, behind `ahead` others.
+// Says that some item in `stock` would sell safely, behind `ahead` others.
 pub spec fn has_one_to_sell(stock: [Lot], ahead: Int, forecast: Forecast) -> Bool {
   any lot in stock {
-    lot.count > 0 and forecast.is_sold_by(ahead + 1, lot.expires.day_number())
+    lot.count > 0 and forecast.sells_safely(ahead + 1, lot.expires)
   }
 }
 
 pub spec data Row { dates: [Date] }
 
-// Says that no way to load `stock` behind `ahead` other items sells more than `count` of them.
+// Says that no way to load `stock` behind `ahead` other items safely sells more than `count`.
 pub spec fn sells_at_most(stock: [Lot], ahead: Int, count: Int, forecast: Forecast) -> Bool {
   opaque
   every row: Row {
@@ -67,13 +67,10 @@ pub spec fn sells_at_most(stock: [Lot], ahead: Int, count: Int, forecast: Foreca
 }
 
 // Fills up to `room` places, behind `ahead` other items. Each place gets the oldest item that will
-// sell there in time, which rotates the stock and saves the later dates for the deeper places.
+// sell there safely, which rotates the stock and saves the later dates for the deeper places.
 pub fn select(stock: [Lot], ahead: Size, room: Size, forecast: Forecast) -> Selection {
   claim result.added.size <= room
-  claim every at, expires in result.added {
-    forecast.is_sold_by(ahead + at + 1, expires.day_number())
-  }
-
+  claim forecast.all_sell(ahead, result.added)
   claim every date: Date {
     result.added.count(each => each == date) + count_dated(result.leftover, date)
       == count_dated(stock, date)
@@ -99,7 +96,7 @@ pub fn select(stock: [Lot], ahead: Size, room: Size, forecast: Forecast) -> Sele
     }
 
     // The places that are still open, and near enough to the front for this date.
-    reach = forecast.sales_through(lot.expires) - ahead
+    reach = forecast.deepest_place(lot.expires) - ahead
     open_places = Int(min(max(reach - added.size, 0), room - added.size))
     taken = min(lot.count, open_places)
     added.grow_by(taken, lot.expires)

@@ -1,4 +1,4 @@
-import ./tests/samples { day, lot, weekly }
+import ./tests/samples { day, lot, slow_weekly, weekly }
 
 test "the oldest stock goes first, in whatever order it's listed" {
   selection = select([lot(5, expires: 20), lot(2, expires: 10)], 0, 3, weekly(1))
@@ -26,4 +26,10 @@ test "lots may be empty, share a date or be huge" {
   selection = select(stock, 0, 3, weekly(1))
   expect selection.added == [day(9), day(9), day(9)]
   expect selection.leftover == [lot(Int.max_value() - 2, expires: 9)]
+}
+
+test "a date before the next visit goes only as deep as slow sales reach" {
+  stock = [lot(9, expires: 6), lot(9, expires: 7)]
+  expect select(stock, 0, 10, slow_weekly(1, 0.5)).added == [6, 6, 6, 7, 7, 7, 7].map(day)
+  expect select(stock, 0, 10, slow_weekly(1, 0)).added == List.filled(7, day(7))
 }

@@ -40,9 +40,7 @@ proof fn deep_places_use_up_the_stock(
   forecast: Forecast,
 ) {
   require passes_over_none(added, leftover, ahead, room, forecast), 0 <= cut <= added.size < room
-  require every lot in leftover {
-    not forecast.is_sold_by(ahead + cut + 1, lot.expires.day_number())
-  }
+  require every lot in leftover { not forecast.sells_safely(ahead + cut + 1, lot.expires) }
 
   require forecast.all_sell(ahead, other)
   require every date: Date {
@@ -54,19 +52,18 @@ proof fn deep_places_use_up_the_stock(
   claim other.size <= added.size
 
   if other.size <= cut { return }
-  if cut > 0
-      and not leftover.any(lot => forecast.is_sold_by(ahead + cut, lot.expires.day_number())) {
+  if cut > 0 and not leftover.any(lot => forecast.sells_safely(ahead + cut, lot.expires)) {
     deep_places_use_up_the_stock(other, added, leftover, ahead, room, cut - 1, forecast)
     return
   }
 
   // What `other` has behind the cut would sell there, and what `added` has before it wouldn't.
-  prove every date in other[cut..] { forecast.is_sold_by(ahead + cut + 1, date.day_number()) }
-  prove every date in added[..cut] { not forecast.is_sold_by(ahead + cut + 1, date.day_number()) }
+  prove every date in other[cut..] { forecast.sells_safely(ahead + cut + 1, date) }
+  prove every date in added[..cut] { not forecast.sells_safely(ahead + cut + 1, date) }
   prove every date: Date {
     other[cut..].count(each => each == date) <= added[cut..].count(each => each == date)
   } by {
-    if forecast.is_sold_by(ahead + cut + 1, date.day_number()) {
+    if forecast.sells_safely(ahead + cut + 1, date) {
       prove count_dated(leftover, date) == 0
       prove added[..cut].count(each => each == date) == 0
     }

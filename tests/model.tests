@@ -2,7 +2,7 @@
 // a driver could do, and so needs a small spiral. The other reaches real sizes.
 import random
 import refill { End }
-import ./worlds { Carton, Score, World, full_size_world, million }
+import ./worlds { Carton, Score, World, full_size_world, million, with_rates }
 
 type Day = Int where -1 <= it <= 8
 type Price = Int where 0 <= it <= 4
@@ -40,7 +40,8 @@ fn arrangements(items: [Int]) -> List<List<Int>> {
   found
 }
 
-fn SmallWorld.check(self) {
+// Checks the spiral with a slow rate that's so many quarters of a sale below its daily rate.
+fn SmallWorld.check(self, slower_by: Quarters? = none) {
   world = World {
     capacity: max(@items.size + @free_places, 1),
     items: @items.map(expires => Int(expires)),
@@ -50,6 +51,7 @@ fn SmallWorld.check(self) {
     next_visit: @next_visit,
     pulled_item: @pulled_item,
     missed_sale: @missed_sale,
+    slow_rate: slower_by.map(quarters => max(@quarter_sales_a_day - quarters, 0) * million / 4),
   }
 
   refills = arrangements(@stock.map(expires => Int(expires)))
@@ -61,6 +63,10 @@ fn SmallWorld.check(self) {
 }
 
 test "no safe plan has a better score" (world: SmallWorld) { world.check() }
+
+test "the same holds with the optional rates" (world: SmallWorld, slower_by: Quarters?) {
+  world.check(slower_by)
+}
 
 test "the same holds for every spiral of three old items, around the dates that matter" {
   dates: List<Day> = [0, 1, 2, 3, 5]
@@ -81,6 +87,7 @@ test "the same holds for every spiral of three old items, around the dates that 
     }
 
     world.check()
+    world.check(slower_by: 2)
   }
 }
 
@@ -92,7 +99,8 @@ data Row { dates: List<Int> = [], at_risk: Int = 0 }
 // Returns none if the new item would spoil.
 fn extended(world: World, ahead: Int, row: Row, expires: Int) -> Row? {
   is_at_risk = world.is_at_risk(ahead + row.dates.size, expires)
-  if is_at_risk and expires < world.next_visit { return none }
+  is_late_if_slow = world.slowed().is_at_risk(ahead + row.dates.size, expires)
+  if is_late_if_slow and expires < world.next_visit { return none }
   if ahead + row.dates.size >= world.capacity { return none }
   Row { dates: row.dates + [expires], at_risk: row.at_risk + Int(is_at_risk) }
 }
@@ -155,6 +163,13 @@ fn best_score_by_rows(world: World) -> Score? {
 test "no safe plan for a spiral of 10 to 30 has a better score" (seed: u64) {
   var rng = random.new(seed)
   world = full_size_world(edit rng, next_visit: rng.between(1, 21))
+  world.check(best_score_by_rows(world))
+}
+
+test "nor has one with the optional rates" (seed: u64) {
+  var rng = random.new(seed)
+  plain = full_size_world(edit rng, next_visit: rng.between(1, 21))
+  world = with_rates(edit rng, plain)
   world.check(best_score_by_rows(world))
 }
 

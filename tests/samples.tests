@@ -15,4 +15,8 @@ pub fn weekly(daily_sales: DailySales) -> Forecast {
   Forecast { visit: visit_again_in(7), daily_sales }
 }
 
+pub fn slow_weekly(daily_sales: DailySales, slow_sales: DailySales) -> Forecast {
+  Forecast { ..weekly(daily_sales), slow_sales }
+}
+
 pub fn lot(count: Count, expires: Int) -> Lot { Lot { expires: day(expires), count } }

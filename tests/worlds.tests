@@ -20,6 +20,11 @@ pub data World {
   next_visit: Int,
   pulled_item: Int,
   missed_sale: Int,
+  slow_rate: Int? = none,  // in a million days, too
+}
+
+pub fn World.slowed(self) -> World {
+  World { ..self, sales_in_a_million_days: @slow_rate else @sales_in_a_million_days }
 }
 
 // Returns the number of missed sales, or none if a morning finds an expired item in the spiral.
@@ -58,6 +63,7 @@ pub type Score = (Int, Int, Int, Int)
 pub fn World.score(self, kept: [Int], added: [Int]) -> Score? {
   contents = if @load_end == :front { added + kept } else { kept + added }
   if contents.size > @capacity { return none }
+  _ = try @slowed().play(contents)
   missed = try @play(contents)
   pulled = @items.size - kept.size
   cost = pulled * @pulled_item + missed * @missed_sale
@@ -71,6 +77,7 @@ pub fn World.plan(self) -> Plan {
   forecast = Forecast {
     visit: visit_again_in(@next_visit),
     daily_sales: DailySales.units(@sales_in_a_million_days),
+    slow_sales: @slow_rate.map(rate => DailySales.units(rate)),
   }
 
   costs = Costs { pulled_item: @pulled_item, missed_sale: @missed_sale }
@@ -116,4 +123,11 @@ pub fn full_size_world(edit rng: Rng, next_visit: Int) -> World {
     pulled_item: prices[rng.below(prices.size)],
     missed_sale: prices[rng.below(prices.size)],
   }
+}
+
+// Gives a world the optional rates, most of the time. Some are 0, or equal to the daily rate.
+pub fn with_rates(edit rng: Rng, world: World) -> World {
+  daily = world.sales_in_a_million_days
+  slow_rates: List<Int?> = [none, 0, daily, daily / 2, rng.between(0, daily), daily * 4 / 5]
+  World { ..world, slow_rate: slow_rates[rng.below(slow_rates.size)] }
 }
