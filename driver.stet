@@ -9,7 +9,11 @@ import ./refill { Costs, End, Plan, Spiral }
 import ./stock { Lot }
 
 // `number` counts from 1 at the front, before any item is pulled.
-pub data Pull { number: Size, expires: Date, reason: Reason }
+pub data Pull { number: Size, expires: Date, reason: Reason, only_if_slow: Bool = false }
+
+pub spec fn Pull.finding(self) -> Finding {
+  Finding { expires: @expires, verdict: :pull(@reason), only_if_slow: @only_if_slow }
+}
 
 // Neighboring items that share a date.
 pub data Batch { count: Size, expires: Date }
@@ -50,10 +54,7 @@ pub fn steps_for(plan: Plan) -> Steps {
   claim result.load_end == plan.load_end
 
   // Each pull gives the date that the driver will find there, and the plan's reason.
-  claim every pull in result.pulls {
-    plan.findings.get(pull.number - 1)
-      == Finding { expires: pull.expires, verdict: :pull(pull.reason) }
-  }
+  claim every pull in result.pulls { plan.findings.get(pull.number - 1) == pull.finding() }
 
   // The pulls run from front to back, so no item is named twice. No batch is empty.
   claim every at in 1..result.pulls.size { result.pulls[at - 1].number < result.pulls[at].number }
@@ -75,17 +76,14 @@ fn pulls(findings: [Finding]) -> List<Pull> {
   var pulls = List<Pull>()
   for at, finding in findings {
     invariant every pull in pulls { 1 <= pull.number <= at }
-    invariant every pull in pulls {
-      findings.get(pull.number - 1)
-        == Finding { expires: pull.expires, verdict: :pull(pull.reason) }
-    }
-
+    invariant every pull in pulls { findings.get(pull.number - 1) == pull.finding() }
     invariant every i in 0..at {
       (findings[i].verdict != :keep) == any pull in pulls { pull.number == i + 1 }
     }
 
     if finding.verdict is :pull(reason) {
-      pulls.push(Pull { number: at + 1, expires: finding.expires, reason })
+      only_if_slow = finding.only_if_slow
+      pulls.push(Pull { number: at + 1, expires: finding.expires, reason, only_if_slow })
     }
   }
 

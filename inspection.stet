@@ -15,7 +15,9 @@ pub type Reason =
 pub type Verdict = keep | pull(Reason)
 
 // An item that the driver finds in the spiral, and what to do with it.
-pub data Finding { expires: Date, verdict: Verdict }
+// `only_if_slow` marks a pulled item that would have sold by its date at `daily_sales`. It isn't a
+// case of Reason, since a new case would break every caller that matches on one.
+pub data Finding { expires: Date, verdict: Verdict, only_if_slow: Bool = false }
 
 pub spec fn count_kept(findings: [Finding]) -> Int {
   findings.count(finding => finding.verdict == :keep)
@@ -75,6 +77,20 @@ pub spec fn gives_true_reasons(findings: [Finding], items: [Date], forecast: For
   }
 }
 
+// Says that slow sales are blamed for just those pulled items that would sell at `daily_sales`,
+// behind the fresh and kept items in front of them.
+pub spec fn blames_slow_sales_truly(
+  findings: [Finding],
+  fresh_ahead: Int,
+  forecast: Forecast,
+) -> Bool {
+  every at, finding in findings {
+    place = fresh_ahead + count_kept(findings[..at]) + 1
+    finding.only_if_slow
+      == (finding.verdict != :keep and forecast.is_sold_by(place, finding.expires.day_number()))
+  }
+}
+
 // Judges `items`, which run from front to back, given that `fresh_ahead` new ones will go in front
 // of them. Pulling an item moves the rest forward, which may save them.
 pub fn inspect(items: [Date], fresh_ahead: Size, forecast: Forecast) -> List<Finding> {
@@ -83,6 +99,7 @@ pub fn inspect(items: [Date], fresh_ahead: Size, forecast: Forecast) -> List<Fin
   claim pulls_only_unsafe(result, fresh_ahead, forecast)
   claim count_kept(result) == most_kept(items, fresh_ahead, forecast)
   claim gives_true_reasons(result, items, forecast)
+  claim blames_slow_sales_truly(result, fresh_ahead, forecast)
 
   var findings = List<Finding>(), kept_so_far = 0, kept_with_no_refill = 0
   for at, expires in items {
@@ -93,9 +110,11 @@ pub fn inspect(items: [Date], fresh_ahead: Size, forecast: Forecast) -> List<Fin
     invariant kept_so_far == most_kept(items[..at], fresh_ahead, forecast)
     invariant kept_with_no_refill == most_kept(items[..at], 0, forecast)
     invariant gives_true_reasons(findings, items, forecast)
+    invariant blames_slow_sales_truly(findings, fresh_ahead, forecast)
 
+    place = fresh_ahead + kept_so_far + 1
     was_safe = forecast.can_stay(kept_with_no_refill + 1, expires)
-    is_safe = forecast.can_stay(fresh_ahead + kept_so_far + 1, expires)
+    is_safe = forecast.can_stay(place, expires)
     if was_safe { kept_with_no_refill += 1 }
     if is_safe { kept_so_far += 1 }
 
@@ -109,7 +128,8 @@ pub fn inspect(items: [Date], fresh_ahead: Size, forecast: Forecast) -> List<Fin
       :pull(:too_slow)
     }
 
-    findings.push(Finding { expires, verdict })
+    only_if_slow = not is_safe and forecast.outlook(place, expires) == :sells
+    findings.push(Finding { expires, verdict, only_if_slow })
   }
 
   findings

@@ -35,3 +35,15 @@ test "items are judged at the slow rate, and so is what would have stayed with n
   expect findings.map(finding => finding.verdict)
     == [:pull(:too_slow), :pull(:delayed), :keep, :keep]
 }
+
+test "slow sales are blamed only if the item would sell as expected, behind the refill" {
+  findings = inspect([-1, 1, 2, 3, 6, 7].map(day), 2, slow_weekly(1, 0.5))
+  expect findings.map(finding => (finding.verdict, finding.only_if_slow)) == [
+    (:pull(:expired), false),
+    (:pull(:too_slow), false),
+    (:pull(:delayed), false),
+    (:pull(:too_slow), true),
+    (:keep, false),
+    (:keep, false),
+  ]
+}

@@ -7,8 +7,8 @@ import ./cheapest { Counts, Rival }
 import ./driver { after_pulling }
 import ./forecast { Forecast }
 import ./inspection {
-  Finding, count_kept, delay_saves_nothing, gives_true_reasons, inspect, keeps_in_order, kept,
-  most_kept, no_choice_keeps_more, pulls_only_unsafe,
+  Finding, blames_slow_sales_truly, count_kept, delay_saves_nothing, gives_true_reasons, inspect,
+  keeps_in_order, kept, most_kept, no_choice_keeps_more, pulls_only_unsafe,
 }
 import ./stock {
   Lot, Row, count_dated, has_one_to_sell, is_in_stock, passes_over_none, select, sells_at_most,
@@ -109,6 +109,10 @@ pub fn plan(spiral: Spiral, stock: [Lot], forecast: Forecast, costs: Costs = Cos
   }
 
   claim gives_true_reasons(result.findings, spiral.items, forecast)
+  claim match spiral.load_end {
+    :front => blames_slow_sales_truly(result.findings, result.added.size, forecast)
+    :back => blames_slow_sales_truly(result.findings, 0, forecast)
+  }
 
   // The spiral isn't overfilled.
   claim result.contents().size <= spiral.capacity

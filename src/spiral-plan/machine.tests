@@ -1,5 +1,5 @@
 import random { Rng }
-import /tests/samples { day, lot, visit_again_in, weekly }
+import /tests/samples { day, lot, slow_weekly, visit_again_in, weekly }
 
 const entry = """
   \{"name": "A1", "capacity": 2, "daily_sales": 1.5, "load_end": "front",
@@ -33,6 +33,11 @@ test "fresh stock and costs may be left out" {
   bare = `{"name": "B", "capacity": 1, "daily_sales": 0, "load_end": "back", "items": []}`
   slot = read(file_with(bare)).slots[0]
   expect slot.stock.is_empty() and slot.costs == Costs {}
+}
+
+test "the optional rates are read" {
+  file = file_with(entry.replace("1.5", `1.5, "slow_sales": 0.25`))
+  expect read(file).slots[0].forecast == slow_weekly(1.5, 0.25)
 }
 
 test "two spirals can't share a name" {
@@ -119,6 +124,12 @@ expect complaint("1.5", "-1") == `"spirals[0].daily_sales": must be at least 0`
 
 expect complaint("1.5", "0.1428571")
   == `"spirals[0].daily_sales": must have at most 6 digits after the point`
+
+expect complaint("1.5", `1, "slow_sales": 1.000001`)
+  == `"spirals[0]": slow_sales can't be above daily_sales`
+
+expect complaint("1.5", `1, "slow_sales": -1`) == `"spirals[0].slow_sales": must be at least 0`
+expect complaint("1.5", `1, "slow_sales": null`) == `"spirals[0].slow_sales": is null`
 
 expect complaint("front", "top") == `"spirals[0].load_end": must be front or back`
 

@@ -5,10 +5,11 @@ import refill/driver { Batch }
 import refill/inspection { Reason }
 import ./machine { Machine, Slot }
 
-table explain(reason: Reason) -> Str {
-  :expired  => "already expired"
-  :too_slow => "won't sell in time"
-  :delayed  => "won't sell in time behind the refill"
+table explain(reason: Reason, only_if_slow: Bool) -> Str {
+  :expired  | _     => "already expired"
+  _         | true  => "won't sell in time if sales are slow"
+  :delayed  | false => "won't sell in time behind the refill"
+  :too_slow | false => "won't sell in time"
 }
 
 // Plans every spiral, and returns the whole sheet.
@@ -31,7 +32,7 @@ pub fn driver_sheet(machine: Machine) -> Text {
 fn instructions(plan: Plan) -> List<Text> {
   steps = driver.steps_for(plan)
   var lines = steps.pulls.map(pull => {
-    "Pull item {pull.number}, dated {pull.expires}: {explain(pull.reason)}."
+    "Pull item {pull.number}, dated {pull.expires}: {explain(pull.reason, pull.only_if_slow)}."
   })
 
   if not steps.batches.is_empty() {

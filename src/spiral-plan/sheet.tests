@@ -5,16 +5,21 @@ import time { Date }
 import server/scenarios { run_command }
 import ./main
 import /tests/samples { day }
-import /tests/worlds { World, day_number, full_size_world, million }
+import /tests/worlds { World, day_number, full_size_world, million, with_rates }
+
+fn rate_field(name: Str, rate: Int?) -> Text {
+  millionths = rate else return ""
+  "\"{name}\": {millionths / million}.{(millionths % million).zero_pad(6)},"
+}
 
 fn entry(name: Str, world: World) -> Text {
-  rate = world.sales_in_a_million_days
   items = world.items.map(expires => "\"{day(expires)}\"")
   fresh =
     world.stock.map(each => "\{\"expires\": \"{day(each.expires)}\", \"count\": {each.count}}")
   """
     \{"name": "{name}", "capacity": {world.capacity}, "load_end": "{world.load_end.name}",
-     "daily_sales": {rate / million}.{(rate % million).zero_pad(6)},
+     {rate_field("daily_sales", world.sales_in_a_million_days)}
+     {rate_field("slow_sales", world.slow_rate)}
      "items": [{items.join(", ")}], "fresh": [{fresh.join(", ")}],
      "costs": \{"pulled_item": {world.pulled_item}, "missed_sale": {world.missed_sale}}}
     """
@@ -51,15 +56,18 @@ fn read_batches(text: Str, separator: Str) -> List<Int> {
   dates
 }
 
-// The reason that's true of a pulled item: a refill is blamed only if the item could have stayed.
-fn true_reason(world: World, at: Int) -> Str {
+// The first reason that's true of a pulled item, which would have had `ahead` others in front of
+// it. A refill is blamed only if the item could have stayed.
+fn true_reason(world: World, at: Int, ahead: Int) -> Str {
+  slow = world.slowed()
   var with_no_refill = List<Int>()
   for expires in world.items[..at] {
-    if world.play(with_no_refill + [expires]) is not none { with_no_refill.push(expires) }
+    if slow.play(with_no_refill + [expires]) is not none { with_no_refill.push(expires) }
   }
 
   if world.items[at] < 0 { return "already expired" }
-  if world.play(with_no_refill + [world.items[at]]) is none { return "won't sell in time" }
+  if not world.is_at_risk(ahead, world.items[at]) { return "won't sell in time if sales are slow" }
+  if slow.play(with_no_refill + [world.items[at]]) is none { return "won't sell in time" }
   "won't sell in time behind the refill"
 }
 
@@ -71,12 +79,15 @@ fn follow(world: World, instructions: [Str]) -> Outcome {
   if instructions == ["  Nothing to pull or add."] { return done }
 
   expect not instructions.is_empty()
+  refill_in_front = blanks(instructions[instructions.size - 1], "  Add * at the front: *.")
+  fresh_ahead = refill_in_front.map(parts => read_number(parts[0])) else 0
   for line in instructions {
     if blanks(line, "  Pull item *, dated *: *.") is some([number, date, reason]) {
       expect done.added == 0 and read_number(number) > last_number
       last_number = read_number(number)
-      expect done.contents.remove(last_number - 1 - done.pulled) == read_date(date)
-      expect reason == true_reason(world, last_number - 1)
+      kept_ahead = last_number - 1 - done.pulled
+      expect done.contents.remove(kept_ahead) == read_date(date)
+      expect reason == true_reason(world, last_number - 1, fresh_ahead + kept_ahead)
       done.pulled += 1
       continue
     }
@@ -113,6 +124,7 @@ fn check_summary(world: World, done: Outcome, lines: [Str]) {
   listed = lines.get(1).map(line => blanks(line, "  Front to back: *.") else []) else []
   expect listed.flat_map(batches => read_batches(batches, ", ")) == done.contents
 
+  expect world.slowed().play(done.contents) is not none
   missed = world.play(done.contents) else panic("an item expired in the spiral")
   at_risk = world.at_risk(done.contents)
   var notes = List<Text>()
@@ -152,10 +164,12 @@ fn check_sheet(sheet: Str, worlds: [World], next_visit: Int) {
 test "following the printed sheet leaves the planned contents" (seed: u64) with scenarios {
   var rng = random.new(seed), worlds = List<World>(), entries = List<Text>()
   next_visit = rng.between(1, 21)
-  for at in 0..rng.between(0, 12) {
-    worlds.push(full_size_world(edit rng, next_visit))
-    entries.push(entry("S{at}", worlds[at]))
+  for _ in 0..rng.between(0, 12) {
+    plain = full_size_world(edit rng, next_visit)
+    worlds += [plain, with_rates(edit rng, plain)]
   }
+
+  for at, world in worlds { entries.push(entry("S{at}", world)) }
 
   file = """
     \{"today": "{day(0)}", "next_visit": "{day(next_visit)}", "spirals": [{entries.join(", ")}]}
