@@ -21,7 +21,10 @@ pub data Forecast {
   visit: Visit,
   daily_sales: DailySales,
   slow_sales: DailySales? = none,  // decides what's safe, and is daily_sales if it's none
-} where (slow_sales else daily_sales) <= daily_sales, "slow_sales can't be above daily_sales"
+  busy_sales: DailySales? = none,  // limits spare items
+}
+  where (slow_sales else daily_sales) <= daily_sales, "slow_sales can't be above daily_sales",
+    (busy_sales else daily_sales) >= daily_sales, "busy_sales can't be below daily_sales"
 
 // What's expected to become of an item, if it's left where it is.
 pub type Outlook =
@@ -70,6 +73,12 @@ pub spec fn Forecast.expected_sales(self) -> Int {
   @daily_sales.units * max(@visit.next.day_number() - @visit.today.day_number(), 0) / 1_000_000
 }
 
+// Says that busy sales would reach each of `count` items by the next visit, at least in part.
+pub spec fn Forecast.is_within_cover(self, count: Int) -> Bool {
+  busy = @busy_sales else return true
+  (count - 1) * 1_000_000 < busy.units * (@visit.next.day_number() - @visit.today.day_number())
+}
+
 // Returns the whole number of sales from tomorrow through `date`, if the spiral never runs empty.
 pub fn Forecast.sales_through(self, date: Date) -> i128 {
   claim result >= 0
@@ -85,6 +94,19 @@ pub fn Forecast.demand(self) -> i128 {
   claim result == @expected_sales()
 
   @sales_through(@visit.next)
+}
+
+// Returns how many items busy sales would take by the next visit, rounded up, or none if there's no
+// busy rate.
+pub fn Forecast.cover(self) -> i128? {
+  claim (result is none) == (@busy_sales is none)
+  claim if result is some(cover) {
+    cover >= @expected_sales() and every count: Int { (count <= cover) == @is_within_cover(count) }
+  }
+
+  busy = try @busy_sales
+  units = i128(busy.units) * time.days_between(@visit.today, @visit.next)
+  (units + units_per_sale - 1) / units_per_sale
 }
 
 // Returns the forecast that expects sales to run at the slow rate.

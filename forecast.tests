@@ -1,6 +1,6 @@
 import sim
 import tasks
-import ./tests/samples { day, slow_weekly, weekly }
+import ./tests/samples { busy_weekly, day, slow_weekly, weekly }
 
 test "an item sells if its turn comes by the end of its last good day" {
   expect weekly(2).outlook(6, day(3)) == :sells
@@ -38,6 +38,7 @@ test "the highest rate over the longest time doesn't overflow" {
   forecast = Forecast { visit, daily_sales: DailySales.units(Int.max_value()) }
   expect forecast.demand() > Int.max_value()
   expect forecast.outlook(Int.max_value(), last) == :sells
+  expect Forecast { ..forecast, busy_sales: forecast.daily_sales }.cover() == forecast.demand() + 1
 }
 
 test "the slow rate decides what can stay, and the daily rate what's expected" {
@@ -52,4 +53,16 @@ test "the slow rate decides what can stay, and the daily rate what's expected" {
 test "a caller whose slow rate is above the daily rate is stopped" {
   sim.allow_panics(1)
   expect tasks.isolated(() => slow_weekly(1, each(1.000001, 2))) fails tasks.StopReport { .. }
+}
+
+test "the cover is rounded up" {
+  expect busy_weekly(1, 1).cover() == 7
+  expect busy_weekly(1, 1.000001).cover() == 8
+  expect busy_weekly(0, 0).cover() == 0
+  expect weekly(1).cover() is none
+}
+
+test "a caller whose busy rate is below the daily rate is stopped" {
+  sim.allow_panics(1)
+  expect tasks.isolated(() => busy_weekly(1, each(0.999999, 0))) fails tasks.StopReport { .. }
 }

@@ -117,6 +117,9 @@ pub fn plan(spiral: Spiral, stock: [Lot], forecast: Forecast, costs: Costs = Cos
   // The spiral isn't overfilled.
   claim result.contents().size <= spiral.capacity
 
+  // A plan that adds anything leaves no more than the cover.
+  claim result.added.size == 0 or forecast.is_within_cover(result.contents().size)
+
   // Every old item is kept or pulled, and every fresh one is added or left over.
   claim result.findings.map(finding => finding.expires) == spiral.items
   claim if result.contents() returns contents {
@@ -138,13 +141,14 @@ pub fn plan(spiral: Spiral, stock: [Lot], forecast: Forecast, costs: Costs = Cos
   // Nothing else that the driver could safely do costs less, or costs the same and pulls less.
   claim result.counts().is_cheapest(spiral, stock, forecast, costs)
 
-  // The oldest stock goes first. At the back, no place is left empty that a fresh item would sell
-  // in.
+  // The oldest stock goes first. At the back, no place within the cover is left empty that a fresh
+  // item would safely sell in.
   claim match spiral.load_end {
     :front => passes_over_none(result.added, result.leftover, 0, result.added.size, forecast)
     :back => {
       ahead = count_kept(result.findings)
-      passes_over_none(result.added, result.leftover, ahead, spiral.capacity - ahead, forecast)
+      room = fill_limit(spiral, forecast) - ahead
+      passes_over_none(result.added, result.leftover, ahead, room, forecast)
     }
   }
 
@@ -159,6 +163,16 @@ pub fn plan(spiral: Spiral, stock: [Lot], forecast: Forecast, costs: Costs = Cos
   }
 }
 
+// Returns the most items that a refill may leave in the spiral.
+fn fill_limit(spiral: Spiral, forecast: Forecast) -> Size {
+  claim every count: Int {
+    (count <= result) == (count <= spiral.capacity and forecast.is_within_cover(count))
+  }
+
+  cover = forecast.cover() else return spiral.capacity
+  Size(min(cover, spiral.capacity))
+}
+
 // Fresh items at the back delay nothing, so there's no choice to make: pulling one more old item
 // would make room for one fresh item at most.
 fn plan_back(spiral: Spiral, stock: [Lot], forecast: Forecast) -> Plan {
@@ -169,7 +183,8 @@ fn plan_back(spiral: Spiral, stock: [Lot], forecast: Forecast) -> Plan {
 
   findings = inspect(spiral.items, 0, forecast)
   ahead = kept(findings).size
-  fresh = select(stock, ahead, spiral.capacity - ahead, forecast)
+  room = max(fill_limit(spiral, forecast) - ahead, 0)  // The kept items may be above the cover.
+  fresh = select(stock, ahead, room, forecast)
   Plan { forecast, load_end: :back, findings, added: fresh.added, leftover: fresh.leftover }
 }
 
@@ -181,12 +196,14 @@ fn plan_front(spiral: Spiral, stock: [Lot], forecast: Forecast, costs: Costs) ->
     count_kept(result.findings) + result.added.size > 0
   }
 
+  limit = fill_limit(spiral, forecast)
   spec would_be_empty = most_kept(spiral.items, 0, forecast) == 0
   spec var last_tried = 0
   var best_count: Size = 0, best_rank = add_in_front(spiral, stock, 0, forecast).rank(costs)
-  for count in 1..spiral.capacity + 1 {
+  for count in 1..limit + 1 {
     // The best plan so far fits, and none that was tried is better.
-    invariant add_in_front(spiral, stock, best_count, forecast).contents().size <= spiral.capacity
+    invariant best_count == 0
+      or add_in_front(spiral, stock, best_count, forecast).contents().size <= limit
     invariant add_in_front(spiral, stock, best_count, forecast).added.size == best_count
     invariant last_tried == count - 1
     invariant best_rank.3 == -best_count
@@ -201,8 +218,8 @@ fn plan_front(spiral: Spiral, stock: [Lot], forecast: Forecast, costs: Costs) ->
 
     proof delay_saves_nothing(spiral.items, last_tried, forecast)
 
-    // Either the usable stock has run out, or the last candidate already filled the spiral.
-    if candidate.added.size < count or candidate.contents().size > spiral.capacity { break }
+    // Either the usable stock has run out, or the last candidate already reached the limit.
+    if candidate.added.size < count or candidate.contents().size > limit { break }
 
     spec last_tried = count
     rank = candidate.rank(costs)

@@ -1,5 +1,5 @@
 import ./forecast { DailySales }
-import ./tests/samples { day, lot, slow_weekly, weekly }
+import ./tests/samples { busy_weekly, day, lot, slow_weekly, weekly }
 
 fn loaded_at_back(capacity: Capacity, days: [Int]) -> Spiral {
   Spiral { capacity, load_end: :back, items: days.map(day) }
@@ -87,4 +87,18 @@ test "a spiral is left empty if nothing is safe at the slow rate, whatever that 
 test "an item isn't at risk if it's only slow sales that wouldn't reach it" {
   result = plan(loaded_in_front(20, [10, 10]), [lot(20, expires: 30)], slow_weekly(1, 0.1))
   expect (result.added.size, result.at_risk_count()) == (8, 0)
+}
+
+test "a refill stops at the cover, and nothing is pulled to get down to it" {
+  load_end = each(End.all)
+  (found, added) = each((0, 9), (2, 7), (9, 0), (12, 0))
+  spiral = Spiral { capacity: 20, load_end, items: List.filled(found, day(30)) }
+  result = plan(spiral, [lot(20, expires: 30)], busy_weekly(1, 1.2))
+  expect (result.pulled_count(), result.added.size) == (0, added)
+}
+
+test "the cover keeps a plan small, however large the capacity and the stock" {
+  spiral = Spiral { capacity: 1 << 56, load_end: each(End.all), items: [] }
+  result = plan(spiral, [lot(Int.max_value(), expires: 2_000_000)], busy_weekly(10, 20))
+  expect result.added.size == 140
 }

@@ -40,8 +40,8 @@ fn arrangements(items: [Int]) -> List<List<Int>> {
   found
 }
 
-// Checks the spiral with a slow rate that's so many quarters of a sale below its daily rate.
-fn SmallWorld.check(self, slower_by: Quarters? = none) {
+// The optional rates are so many quarters of a sale below and above the daily rate.
+fn SmallWorld.check(self, slower_by: Quarters? = none, busier_by: Few? = none) {
   world = World {
     capacity: max(@items.size + @free_places, 1),
     items: @items.map(expires => Int(expires)),
@@ -52,6 +52,7 @@ fn SmallWorld.check(self, slower_by: Quarters? = none) {
     pulled_item: @pulled_item,
     missed_sale: @missed_sale,
     slow_rate: slower_by.map(quarters => max(@quarter_sales_a_day - quarters, 0) * million / 4),
+    busy_rate: busier_by.map(quarters => (@quarter_sales_a_day + quarters) * million / 4),
   }
 
   refills = arrangements(@stock.map(expires => Int(expires)))
@@ -64,8 +65,12 @@ fn SmallWorld.check(self, slower_by: Quarters? = none) {
 
 test "no safe plan has a better score" (world: SmallWorld) { world.check() }
 
-test "the same holds with the optional rates" (world: SmallWorld, slower_by: Quarters?) {
-  world.check(slower_by)
+test "the same holds with the optional rates" (
+  world: SmallWorld,
+  slower_by: Quarters?,
+  busier_by: Few?,
+) {
+  world.check(slower_by, busier_by)
 }
 
 test "the same holds for every spiral of three old items, around the dates that matter" {
@@ -88,6 +93,7 @@ test "the same holds for every spiral of three old items, around the dates that 
 
     world.check()
     world.check(slower_by: 2)
+    world.check(slower_by: 1, busier_by: 0)
   }
 }
 

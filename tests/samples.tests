@@ -19,4 +19,8 @@ pub fn slow_weekly(daily_sales: DailySales, slow_sales: DailySales) -> Forecast 
   Forecast { ..weekly(daily_sales), slow_sales }
 }
 
+pub fn busy_weekly(daily_sales: DailySales, busy_sales: DailySales) -> Forecast {
+  Forecast { ..weekly(daily_sales), busy_sales }
+}
+
 pub fn lot(count: Count, expires: Int) -> Lot { Lot { expires: day(expires), count } }

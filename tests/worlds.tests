@@ -20,11 +20,16 @@ pub data World {
   next_visit: Int,
   pulled_item: Int,
   missed_sale: Int,
-  slow_rate: Int? = none,  // in a million days, too
+  slow_rate: Int? = none,  // These two are also sales in a million days.
+  busy_rate: Int? = none,
 }
 
 pub fn World.slowed(self) -> World {
   World { ..self, sales_in_a_million_days: @slow_rate else @sales_in_a_million_days }
+}
+
+pub fn World.cover(self) -> Int? {
+  @busy_rate.map(rate => (rate * @next_visit).ceil_div(million))
 }
 
 // Returns the number of missed sales, or none if a morning finds an expired item in the spiral.
@@ -63,6 +68,7 @@ pub type Score = (Int, Int, Int, Int)
 pub fn World.score(self, kept: [Int], added: [Int]) -> Score? {
   contents = if @load_end == :front { added + kept } else { kept + added }
   if contents.size > @capacity { return none }
+  if @cover() is some(cover) and not added.is_empty() and contents.size > cover { return none }
   _ = try @slowed().play(contents)
   missed = try @play(contents)
   pulled = @items.size - kept.size
@@ -78,6 +84,7 @@ pub fn World.plan(self) -> Plan {
     visit: visit_again_in(@next_visit),
     daily_sales: DailySales.units(@sales_in_a_million_days),
     slow_sales: @slow_rate.map(rate => DailySales.units(rate)),
+    busy_sales: @busy_rate.map(rate => DailySales.units(rate)),
   }
 
   costs = Costs { pulled_item: @pulled_item, missed_sale: @missed_sale }
@@ -92,6 +99,11 @@ pub fn World.check(self, best_score: Score?) {
   expect @score(kept, added) is some(score) and score == best_score
   expect @play(result.contents().map(day_number)) == Int(result.missed_sales())
   expect @at_risk(result.contents().map(day_number)) == result.at_risk_count()
+
+  // A busy rate changes no pull, and misses no more sales.
+  unlimited = World { ..self, busy_rate: none }.plan()
+  expect result.findings.map(each => each.verdict) == unlimited.findings.map(each => each.verdict)
+  expect result.missed_sales() == unlimited.missed_sales()
 }
 
 // Returns a spiral of a real size. Generated lists are mostly short, so this draws its own.
@@ -129,5 +141,10 @@ pub fn full_size_world(edit rng: Rng, next_visit: Int) -> World {
 pub fn with_rates(edit rng: Rng, world: World) -> World {
   daily = world.sales_in_a_million_days
   slow_rates: List<Int?> = [none, 0, daily, daily / 2, rng.between(0, daily), daily * 4 / 5]
-  World { ..world, slow_rate: slow_rates[rng.below(slow_rates.size)] }
+  busy_rates: List<Int?> = [none, daily, daily + 1, daily + rng.between(0, daily), daily + million]
+  World {
+    ..world,
+    slow_rate: slow_rates[rng.below(slow_rates.size)],
+    busy_rate: busy_rates[rng.below(busy_rates.size)],
+  }
 }

@@ -42,13 +42,15 @@ data SpiralEntry {
   capacity: Capacity,
   daily_sales: DailySales,
   slow_sales: DailySales? = none,
+  busy_sales: DailySales? = none,
   load_end: End,
   items: List<Date>,
   fresh: List<Lot> = [],
   costs: Costs = Costs {},
 }
   where items.size <= capacity, "has more items than its capacity",
-    (slow_sales else daily_sales) <= daily_sales, "slow_sales can't be above daily_sales"
+    (slow_sales else daily_sales) <= daily_sales, "slow_sales can't be above daily_sales",
+    (busy_sales else daily_sales) >= daily_sales, "busy_sales can't be below daily_sales"
 
 SpiralEntry is Json { null_is_none = false }
 
@@ -68,7 +70,12 @@ pub fn read(source: [u8]) -> Machine {
       name: entry.name,
       spiral: Spiral { capacity: entry.capacity, load_end: entry.load_end, items: entry.items },
       stock: entry.fresh,
-      forecast: Forecast { visit, daily_sales: entry.daily_sales, slow_sales: entry.slow_sales },
+      forecast: Forecast {
+        visit,
+        daily_sales: entry.daily_sales,
+        slow_sales: entry.slow_sales,
+        busy_sales: entry.busy_sales,
+      },
       costs: entry.costs,
     })
   }

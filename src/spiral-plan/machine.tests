@@ -36,8 +36,8 @@ test "fresh stock and costs may be left out" {
 }
 
 test "the optional rates are read" {
-  file = file_with(entry.replace("1.5", `1.5, "slow_sales": 0.25`))
-  expect read(file).slots[0].forecast == slow_weekly(1.5, 0.25)
+  file = file_with(entry.replace("1.5", `1.5, "slow_sales": 0.25, "busy_sales": 2`))
+  expect read(file).slots[0].forecast == Forecast { ..slow_weekly(1.5, 0.25), busy_sales: 2 }
 }
 
 test "two spirals can't share a name" {
@@ -130,6 +130,11 @@ expect complaint("1.5", `1, "slow_sales": 1.000001`)
 
 expect complaint("1.5", `1, "slow_sales": -1`) == `"spirals[0].slow_sales": must be at least 0`
 expect complaint("1.5", `1, "slow_sales": null`) == `"spirals[0].slow_sales": is null`
+
+expect complaint("1.5", `1, "busy_sales": 0.999999`)
+  == `"spirals[0]": busy_sales can't be below daily_sales`
+
+expect complaint("1.5", `1, "slow_sales": 1, "busy_sales": 1`) == "accepted"
 
 expect complaint("front", "top") == `"spirals[0].load_end": must be front or back`
 

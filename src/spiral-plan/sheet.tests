@@ -19,7 +19,7 @@ fn entry(name: Str, world: World) -> Text {
   """
     \{"name": "{name}", "capacity": {world.capacity}, "load_end": "{world.load_end.name}",
      {rate_field("daily_sales", world.sales_in_a_million_days)}
-     {rate_field("slow_sales", world.slow_rate)}
+     {rate_field("slow_sales", world.slow_rate)} {rate_field("busy_sales", world.busy_rate)}
      "items": [{items.join(", ")}], "fresh": [{fresh.join(", ")}],
      "costs": \{"pulled_item": {world.pulled_item}, "missed_sale": {world.missed_sale}}}
     """
