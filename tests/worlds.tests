@@ -1,10 +1,12 @@
 // What the models share: one spiral at one visit, and the score of a refill, which they find by
-// playing the sales out a day at a time. Dates are Ints, counted from the visit. Only `plan` and
-// `check` call the library.
+// playing the sales out a day at a time. Dates are Ints, counted from the visit. Only `plan`, the
+// two kinds of effects and `check` call the library.
 import random { Rng }
 import refill { Costs, End, Plan, Spiral }
 import time
 import refill/forecast { DailySales, Forecast }
+import refill/rates { Effects, Totals }
+import refill/stock { Lot }
 import ./samples { day, lot, visit_again_in }
 
 pub const million = 1_000_000
@@ -78,7 +80,7 @@ pub fn World.score(self, kept: [Int], added: [Int]) -> Score? {
 
 pub fn day_number(date: time.Date) -> Int { time.days_between(day(0), date) }
 
-pub fn World.plan(self) -> Plan {
+fn World.arguments(self) -> (Spiral, List<Lot>, Forecast, Costs) {
   spiral = Spiral { capacity: @capacity, load_end: @load_end, items: @items.map(day) }
   forecast = Forecast {
     visit: visit_again_in(@next_visit),
@@ -88,7 +90,36 @@ pub fn World.plan(self) -> Plan {
   }
 
   costs = Costs { pulled_item: @pulled_item, missed_sale: @missed_sale }
-  refill.plan(spiral, @stock.map(carton => lot(carton.count, carton.expires)), forecast, costs)
+  (spiral, @stock.map(carton => lot(carton.count, carton.expires)), forecast, costs)
+}
+
+pub fn World.plan(self) -> Plan {
+  (spiral, lots, forecast, costs) = @arguments()
+  refill.plan(spiral, lots, forecast, costs)
+}
+
+fn World.effects(self) -> Effects {
+  (spiral, lots, forecast, costs) = @arguments()
+  rates.effects(spiral, lots, forecast, costs)
+}
+
+fn World.totals(self) -> Totals {
+  result = @plan()
+  Totals { pulled: result.pulled_count(), added: result.added.size }
+}
+
+// Finds what each rate changed by planning the whole spiral without it, with no shortcut.
+pub fn World.true_effects(self) -> Effects {
+  unslowed = World { ..self, slow_rate: none }.totals()
+  unlimited = World { ..self, busy_rate: none }.totals()
+  Effects {
+    without_slow_sales: if unslowed != @totals() { unslowed } else { none },
+    limiting_cover: if unlimited.added > @totals().added {
+      @cover().map(n => i128(n))
+    } else {
+      none
+    },
+  }
 }
 
 // Expects the library's plan to have the best score, and to count its own misses and risks right.
@@ -99,6 +130,7 @@ pub fn World.check(self, best_score: Score?) {
   expect @score(kept, added) is some(score) and score == best_score
   expect @play(result.contents().map(day_number)) == Int(result.missed_sales())
   expect @at_risk(result.contents().map(day_number)) == result.at_risk_count()
+  expect @effects() == @true_effects()
 
   // A busy rate changes no pull, and misses no more sales.
   unlimited = World { ..self, busy_rate: none }.plan()
