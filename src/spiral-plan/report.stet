@@ -3,6 +3,7 @@ import printf
 import refill { Plan }
 import refill/driver { Batch }
 import refill/inspection { Reason }
+import refill/rates
 import ./machine { Machine, Slot }
 
 table explain(reason: Reason, only_if_slow: Bool) -> Str {
@@ -21,7 +22,8 @@ pub fn driver_sheet(machine: Machine) -> Text {
   for slot in machine.slots {
     plan = refill.plan(slot.spiral, slot.stock, slot.forecast, slot.costs)
     sheet.add("\n{printf.replace_control_chars(slot.name)}\n")
-    for line in instructions(plan) + outcome(slot, plan) { sheet.add("  {line}\n") }
+    lines = instructions(plan) + outcome(slot, plan) + rate_notes(slot)
+    for line in lines { sheet.add("  {line}\n") }
     pulled += plan.pulled_count()
     added += plan.added.size
   }
@@ -67,6 +69,23 @@ fn outcome(slot: Slot, plan: Plan) -> List<Text> {
     lines.push(
       "Note: {at_risk.with_noun("item")} will last until the next visit, but may not sell."
     )
+  }
+
+  lines
+}
+
+fn rate_notes(slot: Slot) -> List<Text> {
+  effects = rates.effects(slot.spiral, slot.stock, slot.forecast, slot.costs)
+  var lines = List<Text>()
+  if effects.without_slow_sales is some(other) {
+    lines.push(
+      "Note: with no allowance for slow sales,"
+        + " the plan would pull {other.pulled} and add {other.added}."
+    )
+  }
+
+  if effects.limiting_cover is some(cover) {
+    lines.push("Note: don't top it up, since busy sales would take only {cover}.")
   }
 
   lines

@@ -138,6 +138,18 @@ fn check_summary(world: World, done: Outcome, lines: [Str]) {
     )
   }
 
+  effects = world.true_effects()
+  if effects.without_slow_sales is some(other) {
+    notes.push(
+      "  Note: with no allowance for slow sales, the plan would pull {other.pulled}"
+        + " and add {other.added}."
+    )
+  }
+
+  if effects.limiting_cover is some(cover) {
+    notes.push("  Note: don't top it up, since busy sales would take only {cover}.")
+  }
+
   expect lines[1 + listed.size..].join("\n") == notes.join("\n")
 }
 
