@@ -169,6 +169,8 @@ fn fill_limit(spiral: Spiral, forecast: Forecast) -> Size {
     (count <= result) == (count <= spiral.capacity and forecast.is_within_cover(count))
   }
 
+  claim result >= min(spiral.capacity, forecast.expected_sales())
+
   cover = forecast.cover() else return spiral.capacity
   Size(min(cover, spiral.capacity))
 }
@@ -197,6 +199,7 @@ fn plan_front(spiral: Spiral, stock: [Lot], forecast: Forecast, costs: Costs) ->
   }
 
   limit = fill_limit(spiral, forecast)
+  prove if has_one_to_sell(stock, 0, forecast) { forecast.is_within_cover(1) and limit > 0 }
   spec would_be_empty = most_kept(spiral.items, 0, forecast) == 0
   spec var last_tried = 0
   var best_count: Size = 0, best_rank = add_in_front(spiral, stock, 0, forecast).rank(costs)

@@ -44,7 +44,7 @@ proof fn back_is_cheapest(
 ) {
   require spiral.load_end == :back
   require ours.kept == most_kept(spiral.items, 0, forecast), ours.added >= 0
-  require ours.kept + ours.added == spiral.capacity
+  require ours.kept + ours.added >= min(spiral.capacity, forecast.expected_sales())
     or sells_at_most(stock, ours.kept, ours.added, forecast)
   claim ours.is_cheapest(spiral, stock, forecast, costs)
 
@@ -57,13 +57,13 @@ proof fn back_is_cheapest(
     contents = rival.contents(spiral)
     no_choice_keeps_more(spiral.items, rival.pulled, 0, 0, forecast)
     sales = min(contents.size, forecast.expected_sales())
-    if ours.kept < sales and ours.kept + ours.added != spiral.capacity {
+    if ours.kept + ours.added < sales {
       start = ours.kept - theirs.kept
       end = sales - theirs.kept
       limits_fresh_items(rival.added, start, end, theirs.kept, ours.added, stock, forecast)
     }
 
-    // Either our spiral is full, or our stock reaches as many sales as theirs.
+    // Either our spiral is full, or it meets the demand, or our stock reaches as far as theirs.
     keeping_and_selling_more_is_no_worse(ours, theirs, spiral, forecast, costs)
   }
 }
@@ -73,8 +73,8 @@ spec fn in_front(spiral: Spiral, added: Int, forecast: Forecast) -> Counts {
   Counts { kept: most_kept(spiral.items, added, forecast), added }
 }
 
-// The search may stop after `last` if no more stock would sell, or if `last` fills the spiral. More
-// fresh items could then only take the places of old ones.
+// The search may stop after `last` if no more stock would sell, or if `last` fills the spiral or
+// meets the demand. More fresh items could then only take the places of old ones, or be spare.
 proof fn front_is_cheapest(
   ours: Counts,
   last: Int,
@@ -88,7 +88,8 @@ proof fn front_is_cheapest(
     ours.is_no_worse(in_front(spiral, count, forecast), spiral, forecast, costs)
   }
 
-  require last + most_kept(spiral.items, last, forecast) >= spiral.capacity
+  require last + most_kept(spiral.items, last, forecast)
+      >= min(spiral.capacity, forecast.expected_sales())
     or sells_at_most(stock, 0, last, forecast)
   claim ours.is_cheapest(spiral, stock, forecast, costs)
 
