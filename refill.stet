@@ -282,3 +282,24 @@ pub proof fn nothing_expires_in_the_spiral(
     forecast.is_sold_by(at + 1, day - 1) or expires.day_number() >= day
   }
 }
+
+// The same for real sales, however unevenly they come. `sold` is their running total on the night
+// before `day`, and is at least the whole sales that the slow rate would have made by then.
+pub proof fn uneven_sales_let_nothing_expire(
+  spiral: Spiral,
+  stock: [Lot],
+  forecast: Forecast,
+  costs: Costs,
+  day: Int,
+  sold: Int,
+) {
+  spec slow = forecast.slow_sales else forecast.daily_sales
+  spec days_of_sales = max(day - 1 - forecast.visit.today.day_number(), 0)
+
+  require forecast.visit.today.day_number() <= day <= forecast.visit.next.day_number()
+  require sold >= slow.units * days_of_sales / 1_000_000
+
+  claim every at, expires in plan(spiral, stock, forecast, costs).contents() {
+    at < sold or expires.day_number() >= day
+  }
+}
