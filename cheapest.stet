@@ -34,13 +34,17 @@ pub spec fn Rival.counts(self, spiral: Spiral) -> Counts {
   Counts { kept: after_pulling(spiral.items, @pulled).size, added: @added.size }
 }
 
-pub spec fn Counts.cost(self, spiral: Spiral, forecast: Forecast, costs: Costs) -> Int {
-  pulled = spiral.items.size - @kept
-  missed = max(forecast.expected_sales() - @kept - @added, 0)
-  pulled * costs.pulled_item + missed * costs.missed_sale
+pub spec fn Counts.missed(self, forecast: Forecast) -> Int {
+  max(forecast.expected_sales() - @kept - @added, 0)
 }
 
-// Says that these counts cost less than the other's, or cost the same and pull no more.
+pub spec fn Counts.cost(self, spiral: Spiral, forecast: Forecast, costs: Costs) -> Int {
+  pulled = spiral.items.size - @kept
+  pulled * costs.pulled_item + @missed(forecast) * costs.missed_sale
+}
+
+// Says that these counts cost less than the other's, or cost the same and pull fewer. If those
+// both tie, as they can when a missed sale costs nothing, these counts miss no more sales.
 pub spec fn Counts.is_no_worse(
   self,
   other: Counts,
@@ -50,7 +54,9 @@ pub spec fn Counts.is_no_worse(
 ) -> Bool {
   cost = @cost(spiral, forecast, costs)
   other_cost = other.cost(spiral, forecast, costs)
-  cost < other_cost or (cost == other_cost and @kept >= other.kept)
+  if cost != other_cost { return cost < other_cost }
+  if @kept != other.kept { return @kept > other.kept }
+  @missed(forecast) <= other.missed(forecast)
 }
 
 pub spec fn Counts.is_cheapest(

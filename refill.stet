@@ -8,7 +8,8 @@ import ./driver { after_pulling }
 import ./forecast { Forecast }
 import ./inspection {
   Finding, blames_slow_sales_truly, count_kept, delay_saves_nothing, gives_true_reasons, inspect,
-  keeps_in_order, kept, most_kept, no_choice_keeps_more, pulls_only_unsafe,
+  keeps_in_order, kept, more_delay_saves_nothing, most_kept, no_choice_keeps_more,
+  pulls_only_unsafe,
 }
 import ./stock {
   Lot, Row, count_dated, has_one_to_sell, is_in_stock, passes_over_none, select, sells_at_most,
@@ -208,7 +209,7 @@ fn plan_front(spiral: Spiral, stock: [Lot], forecast: Forecast, costs: Costs) ->
     invariant best_count == 0
       or add_in_front(spiral, stock, best_count, forecast).contents().size <= limit
     invariant add_in_front(spiral, stock, best_count, forecast).added.size == best_count
-    invariant last_tried == count - 1
+    invariant last_tried == count - 1 and best_count <= last_tried
     invariant best_rank.3 == -best_count
     invariant if would_be_empty and count > 1 { best_count > 0 }
     invariant is_rank_of(best_rank, in_front(spiral, best_count, forecast), spiral, forecast, costs)
@@ -226,6 +227,7 @@ fn plan_front(spiral: Spiral, stock: [Lot], forecast: Forecast, costs: Costs) ->
 
     spec last_tried = count
     rank = candidate.rank(costs)
+    proof the_better_rank_is_no_worse(best_rank, best_count, rank, count, spiral, forecast, costs)
     if rank < best_rank {
       best_count = count
       best_rank = rank
@@ -260,6 +262,12 @@ fn Plan.rank(self, costs: Costs) -> (i128, Size, Size, Int) {
   }
 
   claim result.3 == -@added.size
+
+  // An item that lasts until the next visit isn't at risk in a place that the expected sales reach.
+  claim if @contents() returns contents and contents.size <= @forecast.expected_sales() {
+    result.2 == 0
+  }
+
   claim if count_kept(@findings) == 0 and @forecast.all_sell(0, @added) { result.2 == 0 }
 
   // Crediting the sales made ranks plans as charging for those missed would, and can't overflow.

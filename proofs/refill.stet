@@ -125,3 +125,37 @@ spec fn is_rank_of(
   rank.0 + forecast.expected_sales() * costs.missed_sale == counts.cost(spiral, forecast, costs)
     and rank.1 == spiral.items.size - counts.kept
 }
+
+// A rank doesn't count missed sales that cost nothing. But the item that would save one puts
+// nothing at risk, so the last tie-break adds it.
+proof fn the_better_rank_is_no_worse(
+  best_rank: (i128, Size, Size, Int),
+  best_count: Int,
+  rank: (i128, Size, Size, Int),
+  count: Int,
+  spiral: Spiral,
+  forecast: Forecast,
+  costs: Costs,
+) {
+  spec best = in_front(spiral, best_count, forecast)
+  spec previous = in_front(spiral, count - 1, forecast)
+  spec latest = in_front(spiral, count, forecast)
+
+  require 0 <= best_count < count, best_rank.3 == -best_count, rank.3 == -count
+  require is_rank_of(best_rank, best, spiral, forecast, costs)
+  require is_rank_of(rank, latest, spiral, forecast, costs)
+  require best.is_no_worse(previous, spiral, forecast, costs)
+  require latest.kept + count > forecast.expected_sales() or rank.2 == 0
+
+  claim if rank < best_rank {
+    latest.is_no_worse(best, spiral, forecast, costs)
+  } else {
+    best.is_no_worse(latest, spiral, forecast, costs)
+  }
+
+  more_delay_saves_nothing(spiral.items, best_count, count - 1, forecast)
+  delay_saves_nothing(spiral.items, count - 1, forecast)
+  if best.kept == latest.kept {
+    keeping_and_selling_more_is_no_worse(previous, best, spiral, forecast, costs)
+  }
+}
