@@ -55,6 +55,14 @@ pub spec fn pulls_only_unsafe(findings: [Finding], fresh_ahead: Int, forecast: F
   }
 }
 
+// Says the reverse: each kept item is safe, behind the fresh and kept items in front of it.
+pub spec fn keeps_only_safe(findings: [Finding], fresh_ahead: Int, forecast: Forecast) -> Bool {
+  every at, finding in findings {
+    place = fresh_ahead + count_kept(findings[..at]) + 1
+    finding.verdict != :keep or forecast.is_safe(place, finding.expires)
+  }
+}
+
 // How many of `items` stay behind `ahead` fresh ones, if each stays whenever it safely can.
 pub spec fn most_kept(items: [Date], ahead: Int, forecast: Forecast) -> Int {
   claim 0 <= result <= items.size
@@ -97,6 +105,7 @@ pub fn inspect(items: [Date], fresh_ahead: Size, forecast: Forecast) -> List<Fin
   claim result.map(finding => finding.expires) == items
   claim every at, expires in kept(result) { forecast.is_safe(fresh_ahead + at + 1, expires) }
   claim pulls_only_unsafe(result, fresh_ahead, forecast)
+  claim keeps_only_safe(result, fresh_ahead, forecast)
   claim count_kept(result) == most_kept(items, fresh_ahead, forecast)
   claim gives_true_reasons(result, items, forecast)
   claim blames_slow_sales_truly(result, fresh_ahead, forecast)
@@ -107,6 +116,7 @@ pub fn inspect(items: [Date], fresh_ahead: Size, forecast: Forecast) -> List<Fin
     invariant kept_so_far == kept(findings).size
     invariant every i, date in kept(findings) { forecast.is_safe(fresh_ahead + i + 1, date) }
     invariant pulls_only_unsafe(findings, fresh_ahead, forecast)
+    invariant keeps_only_safe(findings, fresh_ahead, forecast)
     invariant kept_so_far == most_kept(items[..at], fresh_ahead, forecast)
     invariant kept_with_no_refill == most_kept(items[..at], 0, forecast)
     invariant gives_true_reasons(findings, items, forecast)

@@ -2,9 +2,14 @@
 
 pub module
 
+import ./cheapest { Rival }
+import ./driver { steps_for }
 import ./forecast { Forecast }
+import ./inspection { Finding, count_kept, keeps_only_safe, pulls_only_unsafe }
 import ./refill { Costs, Plan, Spiral, plan }
 import ./stock { Lot }
+
+part proofs/rates
 
 pub data Totals { pulled: Size, added: Size }
 
@@ -47,4 +52,46 @@ pub fn effects(
 
 fn totals(refill: Plan) -> Totals {
   Totals { pulled: refill.pulled_count(), added: refill.added.size }
+}
+
+// A busy rate takes away only spare items: the same items are pulled, and the same number of sales
+// are missed.
+pub proof fn a_busy_rate_changes_no_pull_and_no_sale(
+  spiral: Spiral,
+  stock: [Lot],
+  forecast: Forecast,
+  costs: Costs,
+) {
+  spec unlimited = Forecast { ..forecast, busy_sales: none }
+  claim if plan(spiral, stock, forecast, costs) returns ours
+      and ours.contents() returns _
+      and plan(spiral, stock, unlimited, costs) returns theirs
+      and theirs.contents() returns _ {
+    ours.missed_sales() == theirs.missed_sales() and pull_the_same(ours.findings, theirs.findings)
+  }
+
+  if plan(spiral, stock, forecast, costs) returns ours
+      and ours.contents() returns _
+      and plan(spiral, stock, unlimited, costs) returns theirs
+      and theirs.contents() returns _ {
+    // Each plan is a rival of the other, and both are the cheapest.
+    is_no_worse_than_with_another_busy_rate(spiral, stock, forecast, unlimited, costs)
+    is_no_worse_than_with_another_busy_rate(spiral, stock, unlimited, forecast, costs)
+    prove count_kept(ours.findings) == count_kept(theirs.findings)
+    prove pulls_only_unsafe(theirs.findings, theirs.fresh_ahead(), forecast)
+    prove keeps_only_safe(theirs.findings, theirs.fresh_ahead(), forecast)
+    keeping_as_many_keeps_the_same(
+      ours.findings,
+      ours.fresh_ahead(),
+      theirs.findings,
+      theirs.fresh_ahead(),
+      ours.findings.size,
+      forecast,
+    )
+  }
+}
+
+pub spec fn pull_the_same(ours: [Finding], theirs: [Finding]) -> Bool {
+  ours.size == theirs.size
+    and every at in 0..ours.size { (ours[at].verdict == :keep) == (theirs[at].verdict == :keep) }
 }

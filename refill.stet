@@ -8,7 +8,7 @@ import ./driver { after_pulling }
 import ./forecast { Forecast }
 import ./inspection {
   Finding, blames_slow_sales_truly, count_kept, delay_saves_nothing, gives_true_reasons, inspect,
-  keeps_in_order, kept, more_delay_saves_nothing, most_kept, no_choice_keeps_more,
+  keeps_in_order, keeps_only_safe, kept, more_delay_saves_nothing, most_kept, no_choice_keeps_more,
   pulls_only_unsafe,
 }
 import ./stock {
@@ -65,6 +65,11 @@ pub spec fn Plan.counts(self) -> Counts {
   Counts { kept: count_kept(@findings), added: @added.size }
 }
 
+// The number of fresh items that go in front of the old ones.
+pub spec fn Plan.fresh_ahead(self) -> Int {
+  if @load_end == :front { @added.size } else { 0 }
+}
+
 pub fn Plan.pulled_count(self) -> Size {
   claim result + count_kept(@findings) == @findings.size
 
@@ -103,17 +108,11 @@ pub fn plan(spiral: Spiral, stock: [Lot], forecast: Forecast, costs: Costs = Cos
   // Every item either sells by its date at the slow rate, or is still good at the next visit.
   claim every at, expires in result.contents() { forecast.is_safe(at + 1, expires) }
 
-  // An item is pulled only if it would otherwise spoil at that rate.
-  claim match spiral.load_end {
-    :front => pulls_only_unsafe(result.findings, result.added.size, forecast)
-    :back => pulls_only_unsafe(result.findings, 0, forecast)
-  }
-
+  // An item is pulled just when it would otherwise spoil at that rate.
+  claim pulls_only_unsafe(result.findings, result.fresh_ahead(), forecast)
+  claim keeps_only_safe(result.findings, result.fresh_ahead(), forecast)
   claim gives_true_reasons(result.findings, spiral.items, forecast)
-  claim match spiral.load_end {
-    :front => blames_slow_sales_truly(result.findings, result.added.size, forecast)
-    :back => blames_slow_sales_truly(result.findings, 0, forecast)
-  }
+  claim blames_slow_sales_truly(result.findings, result.fresh_ahead(), forecast)
 
   // The spiral isn't overfilled.
   claim result.contents().size <= spiral.capacity
