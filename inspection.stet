@@ -168,8 +168,3 @@ pub proof fn no_choice_keeps_more(
 pub proof fn delay_saves_nothing(items: [Date], ahead: Int, forecast: Forecast) {
   claim most_kept(items, ahead + 1, forecast) <= most_kept(items, ahead, forecast)
 }
-
-pub proof fn more_delay_saves_nothing(items: [Date], ahead: Int, more: Int, forecast: Forecast) {
-  require ahead <= more
-  claim most_kept(items, more, forecast) <= most_kept(items, ahead, forecast)
-}

@@ -77,9 +77,9 @@ pub proof fn a_busy_rate_changes_no_pull_and_no_sale(
     // Each plan is a rival of the other, and both are the cheapest.
     is_no_worse_than_with_another_busy_rate(spiral, stock, forecast, unlimited, costs)
     is_no_worse_than_with_another_busy_rate(spiral, stock, unlimited, forecast, costs)
+
+    // So they keep as many old items.
     prove count_kept(ours.findings) == count_kept(theirs.findings)
-    prove pulls_only_unsafe(theirs.findings, theirs.fresh_ahead(), forecast)
-    prove keeps_only_safe(theirs.findings, theirs.fresh_ahead(), forecast)
     keeping_as_many_keeps_the_same(
       ours.findings,
       ours.fresh_ahead(),

@@ -8,8 +8,7 @@ import ./driver { after_pulling }
 import ./forecast { Forecast }
 import ./inspection {
   Finding, blames_slow_sales_truly, count_kept, delay_saves_nothing, gives_true_reasons, inspect,
-  keeps_in_order, keeps_only_safe, kept, more_delay_saves_nothing, most_kept, no_choice_keeps_more,
-  pulls_only_unsafe,
+  keeps_in_order, keeps_only_safe, kept, most_kept, no_choice_keeps_more, pulls_only_unsafe,
 }
 import ./stock {
   Lot, Row, count_dated, has_one_to_sell, is_in_stock, passes_over_none, select, sells_at_most,
@@ -209,9 +208,7 @@ fn plan_front(spiral: Spiral, stock: [Lot], forecast: Forecast, costs: Costs) ->
       or add_in_front(spiral, stock, best_count, forecast).contents().size <= limit
     invariant add_in_front(spiral, stock, best_count, forecast).added.size == best_count
     invariant last_tried == count - 1 and best_count <= last_tried
-    invariant best_rank.3 == -best_count
     invariant if would_be_empty and count > 1 { best_count > 0 }
-    invariant is_rank_of(best_rank, in_front(spiral, best_count, forecast), spiral, forecast, costs)
     invariant every tried in 0..count {
       in_front(spiral, best_count, forecast)
         .is_no_worse(in_front(spiral, tried, forecast), spiral, forecast, costs)

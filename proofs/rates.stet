@@ -21,7 +21,6 @@ proof fn is_no_worse_than_with_another_busy_rate(
   if plan(spiral, stock, other, costs) returns theirs and theirs.contents() returns _ {
     rival = Rival { pulled: steps_for(theirs).pulls.map(pull => pull.number), added: theirs.added }
     prove rival.is_allowed(spiral, stock, forecast)
-    prove rival.counts(spiral) == theirs.counts()
   }
 }
 

@@ -153,9 +153,5 @@ proof fn the_better_rank_is_no_worse(
     best.is_no_worse(latest, spiral, forecast, costs)
   }
 
-  more_delay_saves_nothing(spiral.items, best_count, count - 1, forecast)
   delay_saves_nothing(spiral.items, count - 1, forecast)
-  if best.kept == latest.kept {
-    keeping_and_selling_more_is_no_worse(previous, best, spiral, forecast, costs)
-  }
 }

@@ -57,16 +57,15 @@ proof fn deep_places_use_up_the_stock(
     return
   }
 
-  // What `other` has behind the cut would sell there, and what `added` has before it wouldn't.
+  // What `other` has behind the cut would sell there.
   prove every date in other[cut..] { forecast.sells_safely(ahead + cut + 1, date) }
+
+  // What `added` has before the cut wouldn't.
   prove every date in added[..cut] { not forecast.sells_safely(ahead + cut + 1, date) }
   prove every date: Date {
     other[cut..].count(each => each == date) <= added[cut..].count(each => each == date)
   } by {
-    if forecast.sells_safely(ahead + cut + 1, date) {
-      prove count_dated(leftover, date) == 0
-      prove added[..cut].count(each => each == date) == 0
-    }
+    if forecast.sells_safely(ahead + cut + 1, date) { prove count_dated(leftover, date) == 0 }
   }
 
   fewer_of_each_date(other[cut..], added[cut..])
