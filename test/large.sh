@@ -7,12 +7,14 @@ trap 'rm -rf "$scratch"' EXIT
 cd "$scratch"
 
 # Prints a machine of identical spirals, each half full of items that expire tomorrow. A day's
-# sales would empty a full one, so the plan keeps them all and fills the other half.
+# sales would empty a full one, so the plan keeps them all and fills the other half. A fourth
+# argument has more fields for each spiral.
 machine() {
-  awk -v spirals="$1" -v capacity="$2" -v end="$3" 'BEGIN {
+  awk -v spirals="$1" -v capacity="$2" -v end="$3" -v more="$4" 'BEGIN {
     printf "{\"today\": \"2027-01-06\", \"next_visit\": \"2027-01-13\", \"spirals\": ["
     for (s = 1; s <= spirals; s++) {
       printf "%s{\"name\": \"S%d\", \"load_end\": \"%s\",", (s > 1 ? "," : ""), s, end
+      printf "%s", more
       printf "\"capacity\": %d, \"daily_sales\": %d, \"items\": [", capacity, capacity
       for (i = 1; i <= capacity / 2; i++) printf "%s\"2027-01-07\"", (i > 1 ? "," : "")
       printf "], \"fresh\": [{\"expires\": \"2027-02-01\", \"count\": 1000000000000}]}"
@@ -22,7 +24,7 @@ machine() {
 }
 
 expect_total() {
-  machine "$1" "$2" "$3" > machine.json
+  machine "$1" "$2" "$3" "${5:-}" > machine.json
   "$PROGRAM" machine.json > sheet
   total=$(tail -n 1 sheet)
   [ "$total" = "$4" ] || { echo "$1 x $2, $3: expected '$4', but got '$total'"; exit 1; }
@@ -31,3 +33,10 @@ expect_total() {
 expect_total 10000 30 front 'In all, pull 0 and add 150000.'
 expect_total 1 4000 front 'In all, pull 0 and add 2000.'
 expect_total 1 1000000 back 'In all, pull 0 and add 500000.'
+
+# Slow sales reach half of the old items or none, and the cover is far above the capacity.
+expect_total 10000 40 back 'In all, pull 100000 and add 300000.' \
+  '"slow_sales": 10, "busy_sales": 40,'
+expect_total 1 2000 front 'In all, pull 1000 and add 2000.' '"slow_sales": 0, "busy_sales": 2000,'
+expect_total 1 1000000 back 'In all, pull 250000 and add 750000.' \
+  '"slow_sales": 250000, "busy_sales": 1000000,'
