@@ -111,14 +111,11 @@ pub fn Forecast.cover(self) -> i128? {
 
 // Returns the forecast that expects sales to run at the slow rate.
 pub fn Forecast.slowed(self) -> Forecast {
+  claim every place: Place, expires: Date {
+    (result.outlook(place, expires) != :spoils) == @is_safe(place, expires)
+  }
+
   Forecast { visit: @visit, daily_sales: @slow_sales else @daily_sales }
-}
-
-// Says whether an item may be left at `place` until the next visit.
-pub fn Forecast.can_stay(self, place: Place, expires: Date) -> Bool {
-  claim result == @is_safe(place, expires)
-
-  @slowed().outlook(place, expires) != :spoils
 }
 
 // Returns the deepest place where a fresh item may go, or 0 if there's none.

@@ -43,10 +43,10 @@ test "the highest rate over the longest time doesn't overflow" {
 
 test "the slow rate decides what can stay, and the daily rate what's expected" {
   forecast = slow_weekly(1, 0.5)
-  expect forecast.can_stay(2, day(4)) and not forecast.can_stay(3, day(4))
-  expect forecast.can_stay(50, day(7))
-  expect forecast.outlook(3, day(4)) == :sells
+  expect forecast.slowed().outlook(2, day(4)) == :sells
   expect forecast.slowed().outlook(3, day(4)) == :spoils
+  expect forecast.slowed().outlook(50, day(7)) == :waits
+  expect forecast.outlook(3, day(4)) == :sells
   expect forecast.demand() == 7
 }
 

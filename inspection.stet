@@ -110,6 +110,7 @@ pub fn inspect(items: [Date], fresh_ahead: Size, forecast: Forecast) -> List<Fin
   claim gives_true_reasons(result, items, forecast)
   claim blames_slow_sales_truly(result, fresh_ahead, forecast)
 
+  slow = forecast.slowed()
   var findings = List<Finding>(), kept_so_far = 0, kept_with_no_refill = 0
   for at, expires in items {
     invariant findings.map(finding => finding.expires) == items[..at]
@@ -123,8 +124,10 @@ pub fn inspect(items: [Date], fresh_ahead: Size, forecast: Forecast) -> List<Fin
     invariant blames_slow_sales_truly(findings, fresh_ahead, forecast)
 
     place = fresh_ahead + kept_so_far + 1
-    was_safe = forecast.can_stay(kept_with_no_refill + 1, expires)
-    is_safe = forecast.can_stay(place, expires)
+    reach = slow.sales_through(expires)
+    lasts = expires >= forecast.visit.next
+    was_safe = lasts or kept_with_no_refill + 1 <= reach
+    is_safe = lasts or place <= reach
     if was_safe { kept_with_no_refill += 1 }
     if is_safe { kept_so_far += 1 }
 
