@@ -41,23 +41,68 @@ The file is JSON, with the dates `today` and `next_visit`, and a list of `spiral
 | `name` | What the driver calls it. No two may read the same, as `"A1"` and `"a1 "` do. |
 | `capacity` | How many items it holds, at least 1. |
 | `daily_sales` | Expected sales a day, with up to 6 decimal places. |
+| `slow_sales` | Optional. Sales a day in a slow week, from 0 up to `daily_sales`, in the same form. |
+| `busy_sales` | Optional. Sales a day in a busy week, at least `daily_sales`, in the same form. |
 | `load_end` | `"front"` or `"back"`. |
 | `items` | The expiration date of each item in it, from front to back. |
 | `fresh` | Optional. The stock for this spiral, as `[{"expires": "2027-01-27", "count": 12}]`. |
 | `costs` | Optional. Whole numbers, as `{"pulled_item": 210, "missed_sale": 140}`. Each is 1 by default. |
 
+## Slow and busy weeks
+
+Sales are never exactly as expected. Keep `daily_sales` at your best guess, since costs, missed
+sales and items at risk all go by it. Then give a spiral either of these rates, or both.
+
+**`slow_sales` decides what's safe.** An item is left only where it would sell by its date at that
+rate, or if it's still good at the next visit. So nothing expires in the spiral, however unevenly
+sales come, so long as each day's running total keeps up with the slow rate. A lower slow rate can
+mean more pulls or missed sales. At 0, only items that last until the next visit are left. If you
+don't give it, it's `daily_sales`.
+
+**`busy_sales` limits spare items.** The *cover* is that rate times the days until the next visit,
+rounded up. A refill stops at the cover, counting the items that are kept, but nothing is pulled to
+get down to it. A lower busy rate leaves fewer spare items. It never changes which items are pulled,
+and never adds an expected missed sale. If you don't give it, there's no such limit.
+
+In examples/rates.json, a spiral of 12 usually sells one milk a day. The next visit is in a week.
+
+    "daily_sales": 1, "slow_sales": 0.5, "busy_sales": 1.3,
+    "items": ["2027-01-09", "2027-01-09", "2027-01-15"],
+    "fresh": [{"expires": "2027-01-12", "count": 3}, {"expires": "2027-01-20", "count": 12}]
+
+On 2027-01-06, its plan is:
+
+    B1 Milk
+      Pull item 2, dated 2027-01-09: won't sell in time if sales are slow.
+      Add 8 at the back: 1 x 2027-01-12, then 7 x 2027-01-20.
+      Found 3, pull 1, keep 2, add 8. That leaves 10 of 12.
+      Front to back: 1 x 2027-01-09, 1 x 2027-01-15, 1 x 2027-01-12, 7 x 2027-01-20.
+      Note: with no allowance for slow sales, the plan would pull 0 and add 7.
+      Note: don't top it up, since busy sales would take only 10.
+
+A slow week sells only one milk by the 9th, so the second is pulled. It sells three by the 12th, so
+only one of that date goes in. A busy week sells 9.1, so the cover is 10, and two places stay empty.
+
+The first note shows the plan without `slow_sales`, and is printed only if a count differs. The
+second gives the cover, and is printed only if the spiral would get more without `busy_sales`.
+
 ## How it decides
 
 - An item is good through its date. Sales are counted from the day after the visit, in whole items.
-- An old item stays if it will sell by its date, or will still be good at the next visit. It's
-  judged at the place that it has after the refill.
-- A fresh item goes in only where it will sell by its date, oldest stock first.
+- An item is safe if it will sell by its date at the slow rate, or will still be good at the next
+  visit. An old item stays if it's safe at the place that it has after the refill.
+- A pull gives the first reason that's true: the item has already expired; it would have sold at
+  `daily_sales`, but not if sales are slow; it would have stayed with no refill; or it just won't
+  sell in time.
+- A fresh item goes in only where it's safe, and is expected to sell by its date at `daily_sales`.
+  The oldest such item goes first. If there's none, the spiral stays short, or even empty.
 - At the front, each fresh item may force an old one out. The planner picks the number with the
   lowest cost in pulled items and missed sales. Raise `missed_sale` to keep a spiral fuller, or
   `pulled_item` to waste less. On a tie, the old items stay.
-- Beyond the expected sales, it adds spare items as long as they put no item at risk of not selling.
+- Beyond the expected sales, it adds spare items as long as they put no item at risk of not selling,
+  up to the cover if there's a busy rate.
 - It plans one visit at a time. At the front, a spare item that's loaded now may be in the way of a
-  later refill, and cost a pull or a sale then. NOTES.md has an example.
+  later refill, and cost a pull or a sale then. A busy rate limits that.
 
 ## The library
 
@@ -68,6 +113,7 @@ Add it to your own project with `stet add DIR vending/refill`, where DIR is this
 import time { Date }
 import vending/refill { Spiral }
 import vending/refill/forecast { Forecast, Visit }
+import vending/refill/rates { Totals }
 import vending/refill/stock { Lot }
 
 fn january(day: Int) -> Date { Date.of(2027, 1, day) else panic("not a day in January") }
@@ -83,34 +129,57 @@ test "a refill in front pushes out an item that was safe" {
   expect plan.contents() == [january(30), january(30), january(30), january(20)]
   expect plan.leftover == [Lot { expires: january(30), count: 7 }]
 }
+
+test "a slow rate pulls an item, and a busy rate limits the refill" {
+  spiral = Spiral { capacity: 12, load_end: :back, items: [january(9), january(9)] }
+  stock = [Lot { expires: january(30), count: 12 }]
+  visit = Visit { today: january(6), next: january(13) }
+  forecast = Forecast { visit, daily_sales: 1, slow_sales: 0.5, busy_sales: 1.3 }
+
+  plan = refill.plan(spiral, stock, forecast)
+  expect plan.findings[1].only_if_slow and plan.added.size == 9
+
+  effects = rates.effects(spiral, stock, forecast)
+  expect effects.without_slow_sales == Totals { pulled: 0, added: 8 }
+  expect effects.limiting_cover == 10
+}
 ```
 
 A fourth argument takes `Costs`. If spirals share stock, pass one plan's `leftover` to the next.
 `driver.steps_for` turns a plan into numbered pulls and batches to load, and `Forecast.outlook`
-predicts the fate of a single item from its place, which is 1 at the front.
+predicts the fate of a single item from its place, which is 1 at the front. That goes by
+`daily_sales`, and `forecast.slowed().outlook` goes by the slow rate.
+
+A `Reason` says why an item isn't safe at the slow rate. If the item would have sold at
+`daily_sales`, its finding and its pull also have `only_if_slow`, which the sheet gives as the
+reason. `rates.effects` takes the same arguments as `refill.plan`, and returns what the sheet's last
+two notes say.
 
 The time to plan a front-loaded spiral grows with the square of its size. One of 30 items takes
-well under a millisecond, and one of 10,000 takes about 3 seconds.
+well under a millisecond, and one of 10,000 takes about 3 seconds. With both rates, the sheet takes
+about four times as long, since its notes plan the spiral again.
 
 ## What's proved, and what's tested
 
-Proved, of every plan that `refill.plan` returns, for a spiral of any size:
+Proved, of every plan that `refill.plan` returns, for a spiral of any size and with any rates:
 
-- At the expected sales rate, no item is in the spiral past its date on any day up to and including
-  the next visit.
-- The spiral is never overfilled.
+- No item is in the spiral past its date on any day up to and including the next visit, however
+  unevenly sales come, so long as each day's running total is at least the slow rate's.
+- The spiral is never overfilled. A plan that adds anything leaves no more items than the cover.
+- Giving a busy rate changes neither which items are pulled nor the number of expected missed sales.
 - Every old item is either kept, in its order, or pulled. Fresh ones go in only at the driver's end.
   For each date, the fresh items added and left over add up to the stock.
 - An old item is pulled only if, behind the refill and the kept items, it would expire unsold before
-  the next visit. The reason that's given for it is true.
-- Every fresh item that's added is expected to sell by its date, and no older one that would sell in
-  that place is left over.
+  the next visit at the slow rate. Its `Reason` and its `only_if_slow` are true to the facts.
+- Every fresh item that's added is expected to sell by its date, and no older one that would safely
+  sell in that place is left over.
 - No safe plan costs less in items pulled now and sales missed through the next visit, whichever
-  items it pulls, and whichever fresh ones it loads, in any order. None that costs the same pulls
-  fewer. cheapest.stet defines that.
-- Whatever the costs, a spiral isn't left empty while the driver has an item that would sell in it.
-  One that's loaded at the back is filled until it's full, or nothing that's left would sell in the
-  next place.
+  items it pulls, and whichever fresh ones it loads, in any order. That includes plans that go above
+  the cover. None that costs the same pulls fewer, or pulls as many and misses fewer sales.
+  cheapest.stet defines that.
+- Whatever the costs, a spiral isn't left empty while the driver has an item that would safely sell
+  in it. One that's loaded at the back is filled until it's full, it reaches the cover, or nothing
+  that's left would safely sell in the next place.
 - The counts of missed sales and of items at risk are right.
 - Pulling the numbered items, and then loading the batches in order, leaves exactly the plan's
   contents, and no item is named twice. That's proved of the steps that `driver.steps_for` returns,
@@ -119,22 +188,26 @@ Proved, of every plan that `refill.plan` returns, for a spiral of any size:
 `Forecast.outlook` is proved never to count on an expired item, or on a sale where there are none.
 
 Planning always ends, and doesn't panic. That proof doesn't cover time or memory. A plan to load
-billions of items runs out of memory at the back, and at the front it would run for years.
+billions of items runs out of memory at the back, and at the front it would run for years. The same
+goes for the slow rate's note, if the plan without that rate is so large.
 
-All of this takes the sales rate to be exact and steady, and the file to match the machine. "Will
-sell by its date" also assumes that no later visit loads anything in front of the item. If one does,
-that visit's plan judges it again.
+All of this takes the file to match the machine. Costs, missed sales and items at risk take
+`daily_sales` to be exact and steady. "Will sell by its date" also assumes that no later visit loads
+anything in front of the item. If one does, that visit's plan judges it again.
 
 Only tested:
 
 - The last tie-breaks: that of the cheapest plans, it puts fewest items at risk, and then adds most.
   So at the front, the number of spare items is only tested. Small spirals are compared with a model
   that tries every refill, and spirals of 10 to 30 with one that searches place by place.
+- What `rates.effects` returns, and so the two notes on the rates. It's compared with planning the
+  whole spiral again without each rate.
 - Reading the file, giving each spiral's part of it to the planner, and wording the sheet. On
   generated machines, a test follows the command's printed sheet line by line. It must end with the
   plan's contents, and find every reason, count and note to be true.
 - Refusing names that read the same, the messages for a mistake in the file, and the exit codes.
 - That another project can add the library, and run the example above.
 
-Checked at run time: the ranges of the inputs, that a spiral doesn't start overfilled, and that the
-next visit is after today. The command refuses such a file, and a library caller gets a panic.
+Checked at run time: the ranges of the inputs, that a spiral doesn't start overfilled, that the next
+visit is after today, and that the slow rate isn't above `daily_sales` nor the busy rate below it.
+The command refuses such a file, and a library caller gets a panic.
