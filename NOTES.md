@@ -1,7 +1,13 @@
 # Notes
 
 ## Open questions about the spec
-None.
+- **May a top-up to `min_items` push out an old item?** At the front, it could. The ticket doesn't
+  name rule 6, so we keep it: the top-up stops short of that, even if a pull costs nothing, and the
+  sheet says how many the spiral lacks.
+- **May a top-up use a fresh item that lasts until the next visit, but isn't expected to sell?** The
+  ticket lets the count of such items rise, and its case is of old ones that are pushed back. It
+  doesn't name rule 5, so we keep it. A very slow seller can then stay below its minimum while the
+  driver still has stock.
 
 ## Rules that must always hold
 1. However unevenly sales come, nothing expires in a spiral before the next visit, so long as each
@@ -16,8 +22,13 @@ None.
    safe at the slow rate. No other plan that's safe at that rate costs less in pulled items and
    missed sales, which are counted at `daily_sales`.
 7. A plan that adds anything leaves no more items than the cover, which is `busy_sales` times the
-   days until the next visit, rounded up.
+   days until the next visit, rounded up. Only a top-up to `min_items` may go above it.
 8. Giving a busy rate never changes which items are pulled, and never adds an expected missed sale.
+9. A spiral whose usual plan already reaches `min_items` gets exactly that plan. The usual plan is
+   the one with no minimum.
+10. Giving `min_items` never leaves a spiral with fewer items, never tops it up past that number,
+    and never changes which items are pulled. A top-up gets as near as rules 1 to 6 allow.
+11. The note on the minimum is printed just when the spiral is left below it.
 
 ## Other rules that a user would notice
 - The driver may pull from the middle of a spiral. The other items close up, and keep their order.
@@ -25,6 +36,7 @@ None.
 - Capacity has no upper limit.
 - A spiral is left empty if no fresh item would safely sell in time, as when `daily_sales` is 0.
 - A rate that isn't wanted is left out of the file. A `null` is a mistake, as for any other field.
+- A pull's reason goes by the whole refill, its top-up included.
 - An item that won't sell by its date, but lasts until the next visit, stays until then. The sheet
   has a note of how many there are.
 - Missed sales are counted through the whole day of the next visit.
