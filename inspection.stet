@@ -148,6 +148,22 @@ pub fn inspect(items: [Date], fresh_ahead: Size, forecast: Forecast) -> List<Fin
   findings
 }
 
+// Returns how many fresh items, up to `wanted`, can go in front of `items` with all of those still
+// safe. They have to be safe with none in front.
+internal fn room_in_front(items: [Date], wanted: Size, forecast: Forecast) -> Size {
+  proved require every at, expires in items { forecast.is_safe(at + 1, expires) }
+
+  slow = forecast.slowed()
+  var room = wanted
+  for at, expires in items {
+    if expires < forecast.visit.next {
+      room = Size(min(slow.sales_through(expires) - (at + 1), room))
+    }
+  }
+
+  room
+}
+
 // No other choice of pulls safely keeps more, behind as many fresh items or behind more.
 pub proof fn no_choice_keeps_more(
   items: [Date],

@@ -40,10 +40,10 @@ pub fn effects(
 
   if forecast.cover() is some(cover) {
     // With no cover, a huge spiral could take billions of items. But a plan that would add more
-    // would also add one more, so it's enough to leave room for that.
+    // would also add one more, so it's enough to leave room for that. The same goes for a top-up.
     capacity = min(spiral.capacity, spiral.items.size + actual.added + 1)
-    unlimited =
-      plan(Spiral { ..spiral, capacity }, stock, Forecast { ..forecast, busy_sales: none }, costs)
+    smaller = Spiral { ..spiral, capacity, min_items: min(spiral.min_items, capacity) }
+    unlimited = plan(smaller, stock, Forecast { ..forecast, busy_sales: none }, costs)
     if unlimited.added.size > actual.added { effects.limiting_cover = cover }
   }
 

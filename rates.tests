@@ -31,3 +31,17 @@ test "a huge spiral isn't filled just to learn that the cover limited it" {
   stock = [lot(Int.max_value(), expires: 2_000_000)]
   expect effects(empty(1 << 56), stock, busy_weekly(10, 20)) == Effects { limiting_cover: 140 }
 }
+
+test "the plans that are compared have the same minimum" {
+  stock = [lot(20, expires: 30)]
+  forecast = Forecast { ..slow_weekly(1, 0.5), busy_sales: 1 }
+  expect effects(Spiral { ..empty(12), min_items: 11 }, stock, forecast)
+    == Effects { limiting_cover: 7 }
+  expect effects(Spiral { ..empty(12), min_items: 12 }, stock, forecast) == Effects {}
+}
+
+test "a huge minimum isn't searched for, if an old item stops the top-up" {
+  spiral = Spiral { capacity: 1 << 56, load_end: :front, items: [day(6)], min_items: 1 << 56 }
+  stock = [lot(Int.max_value(), expires: 2_000_000)]
+  expect effects(spiral, stock, busy_weekly(10, 10), Costs { pulled_item: 100 }) == Effects {}
+}

@@ -9,6 +9,7 @@ import ./forecast { Forecast }
 import ./inspection {
   Finding, blames_slow_sales_truly, count_kept, delay_saves_nothing, gives_true_reasons, inspect,
   keeps_in_order, keeps_only_safe, kept, most_kept, no_choice_keeps_more, pulls_only_unsafe,
+  room_in_front,
 }
 import ./stock {
   Lot, Row, count_dated, has_one_to_sell, is_in_stock, passes_over_none, select, sells_at_most,
@@ -19,9 +20,14 @@ part proofs/refill
 pub type Capacity = Size where 1 <= it
 pub type End = front | back
 
-// `items` holds each item's expiration date, from front to back.
-pub data Spiral { capacity: Capacity, load_end: End, items: List<Date> }
-  where items.size <= capacity, "has more items than its capacity"
+pub data Spiral {
+  capacity: Capacity,
+  load_end: End,
+  items: List<Date>,    // each item's expiration date, from front to back
+  min_items: Size = 0,  // how many it should hold when the driver leaves, kept ones included
+}
+  where items.size <= capacity, "has more items than its capacity",
+    min_items <= capacity, "min_items can't be above capacity"
 
 pub type Cost = Int where 0 <= it
 
@@ -97,9 +103,10 @@ pub fn Plan.at_risk_count(self) -> Size {
   count
 }
 
-// Returns the safe plan that costs least. Of those, it's the one that pulls fewest items, then puts
-// fewest at risk, and then adds most. It doesn't look ahead to later refills, so spare items in
-// front may still cost a pull or a sale at a later visit.
+// Returns the safe plan that costs least. Of those, the usual plan is the one that pulls fewest
+// items, then puts fewest at risk, and then adds most. If that leaves fewer than `min_items`, it's
+// topped up. It doesn't look ahead to later refills, so spare items in front may still cost a pull
+// or a sale at a later visit.
 pub fn plan(spiral: Spiral, stock: [Lot], forecast: Forecast, costs: Costs = Costs {}) -> Plan {
   claim never panics
   claim terminates
@@ -116,8 +123,10 @@ pub fn plan(spiral: Spiral, stock: [Lot], forecast: Forecast, costs: Costs = Cos
   // The spiral isn't overfilled.
   claim result.contents().size <= spiral.capacity
 
-  // A plan that adds anything leaves no more than the cover.
-  claim result.added.size == 0 or forecast.is_within_cover(result.contents().size)
+  // A plan that adds anything leaves no more than the cover, or else no more than the minimum.
+  claim result.added.size == 0
+    or forecast.is_within_cover(result.contents().size)
+    or result.contents().size <= spiral.min_items
 
   // Every old item is kept or pulled, and every fresh one is added or left over.
   claim result.findings.map(finding => finding.expires) == spiral.items
@@ -140,13 +149,13 @@ pub fn plan(spiral: Spiral, stock: [Lot], forecast: Forecast, costs: Costs = Cos
   // Nothing else that the driver could safely do costs less, or costs the same and pulls less.
   claim result.counts().is_cheapest(spiral, stock, forecast, costs)
 
-  // The oldest stock goes first. At the back, no place within the cover is left empty that a fresh
-  // item would safely sell in.
+  // The oldest stock goes first. At the back, no place within the cover or the minimum is left
+  // empty that a fresh item would safely sell in.
   claim match spiral.load_end {
     :front => passes_over_none(result.added, result.leftover, 0, result.added.size, forecast)
     :back => {
       ahead = count_kept(result.findings)
-      room = fill_limit(spiral, forecast) - ahead
+      room = max(fill_limit(spiral, forecast), spiral.min_items) - ahead
       passes_over_none(result.added, result.leftover, ahead, room, forecast)
     }
   }
@@ -156,13 +165,31 @@ pub fn plan(spiral: Spiral, stock: [Lot], forecast: Forecast, costs: Costs = Cos
     count_kept(result.findings) + result.added.size > 0
   }
 
+  usual = usual_plan(Spiral { ..spiral, min_items: 0 }, stock, forecast, costs)
+  if usual.contents().size >= spiral.min_items { return usual }
+  top_up(spiral, kept(usual.findings), stock, forecast)
+}
+
+fn usual_plan(spiral: Spiral, stock: [Lot], forecast: Forecast, costs: Costs) -> Plan {
   match spiral.load_end {
     :front => plan_front(spiral, stock, forecast, costs)
     :back => plan_back(spiral, stock, forecast)
   }
 }
 
-// Returns the most items that a refill may leave in the spiral.
+// Fills the spiral as near to its minimum as it can, and still keeps the items in `staying`. So a
+// top-up costs nothing: no good item is thrown away for the sake of looks.
+fn top_up(spiral: Spiral, staying: [Date], stock: [Lot], forecast: Forecast) -> Plan {
+  match spiral.load_end {
+    :front => {
+      count = room_in_front(staying, spiral.min_items - staying.size, forecast)
+      add_in_front(spiral, stock, count, forecast)
+    }
+    :back => add_at_back(spiral, stock, spiral.min_items, forecast)
+  }
+}
+
+// Returns the most items that the usual plan's refill may leave in the spiral.
 fn fill_limit(spiral: Spiral, forecast: Forecast) -> Size {
   claim every count: Int {
     (count <= result) == (count <= spiral.capacity and forecast.is_within_cover(count))
@@ -182,9 +209,14 @@ fn plan_back(spiral: Spiral, stock: [Lot], forecast: Forecast) -> Plan {
     back_is_cheapest(result.counts(), spiral, stock, forecast, costs)
   }
 
+  add_at_back(spiral, stock, fill_limit(spiral, forecast), forecast)
+}
+
+// Puts fresh items behind the kept ones, until the spiral holds `limit` or no more would sell.
+fn add_at_back(spiral: Spiral, stock: [Lot], limit: Size, forecast: Forecast) -> Plan {
   findings = inspect(spiral.items, 0, forecast)
   ahead = kept(findings).size
-  room = max(fill_limit(spiral, forecast) - ahead, 0)  // The kept items may be above the cover.
+  room = max(limit - ahead, 0)  // The kept items may be above the cover.
   fresh = select(stock, ahead, room, forecast)
   Plan { forecast, load_end: :back, findings, added: fresh.added, leftover: fresh.leftover }
 }

@@ -102,3 +102,37 @@ test "the cover keeps a plan small, however large the capacity and the stock" {
   result = plan(spiral, [lot(Int.max_value(), expires: 2_000_000)], busy_weekly(10, 20))
   expect result.added.size == 140
 }
+
+test "a top-up goes above the cover, as far as the minimum and no further" {
+  (min_items, added) = each((0, 1), (2, 1), (3, 2), (12, 11))
+  spiral = Spiral { capacity: 12, load_end: each(End.all), items: [day(60)], min_items }
+  result = plan(spiral, [lot(20, expires: 120)], busy_weekly(0.1, 0.2))
+  expect (result.pulled_count(), result.added.size) == (0, added)
+  expect result.leftover == [lot(20 - added, expires: 120)]
+}
+
+test "a top-up may put old items at risk" {
+  spiral = Spiral { ..loaded_in_front(20, [10, 10]), min_items: 11 }
+  result = plan(spiral, [lot(20, expires: 30)], weekly(1))
+  expect (result.added.size, result.at_risk_count()) == (9, 1)
+}
+
+test "a top-up pushes out no old item, even if a pull costs nothing" {
+  spiral = Spiral { ..loaded_in_front(12, [6, 30, 30, 30, 30, 30]), min_items: 12 }
+  forecast = Forecast { ..slow_weekly(1, 0.5), busy_sales: 1 }
+  result = plan(spiral, [lot(20, expires: 30)], forecast, Costs { pulled_item: each(0, 1) })
+  expect (result.pulled_count(), result.added.size) == (0, 2)
+}
+
+test "a top-up adds no item that isn't expected to sell" {
+  spiral = Spiral { capacity: 12, load_end: each(End.all), items: [], min_items: 6 }
+  expect plan(spiral, [lot(20, expires: 30)], busy_weekly(0.1, 0.1)).added.size == 3
+  expect plan(spiral, [lot(20, expires: 30)], weekly(0)).added.is_empty()
+}
+
+test "slow sales aren't blamed for an item that wouldn't sell behind the top-up anyway" {
+  spiral = loaded_in_front(12, [6, 30, 30, 30, 30])
+  (stock, forecast) = ([lot(20, expires: 30)], Forecast { ..slow_weekly(1, 0), busy_sales: 1 })
+  expect plan(spiral, stock, forecast).findings[0].only_if_slow
+  expect not plan(Spiral { ..spiral, min_items: 10 }, stock, forecast).findings[0].only_if_slow
+}
