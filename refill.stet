@@ -40,6 +40,7 @@ pub data Plan {
   findings: List<Finding>,  // one for each item that was in the spiral, from front to back
   added: List<Date>,        // the fresh items to load, from front to back
   leftover: List<Lot>,      // the fresh stock that stays with the driver
+  shortfall: Size = 0,      // how many items the spiral is left below its `min_items`
 }
 
 // Returns what's in the spiral when the driver leaves, from front to back.
@@ -167,7 +168,10 @@ pub fn plan(spiral: Spiral, stock: [Lot], forecast: Forecast, costs: Costs = Cos
 
   usual = usual_plan(Spiral { ..spiral, min_items: 0 }, stock, forecast, costs)
   if usual.contents().size >= spiral.min_items { return usual }
-  top_up(spiral, kept(usual.findings), stock, forecast)
+
+  var topped_up = top_up(spiral, kept(usual.findings), stock, forecast)
+  topped_up.shortfall = spiral.min_items - topped_up.contents().size
+  topped_up
 }
 
 fn usual_plan(spiral: Spiral, stock: [Lot], forecast: Forecast, costs: Costs) -> Plan {

@@ -1,3 +1,5 @@
+import sim
+import tasks
 import ./forecast { DailySales }
 import ./tests/samples { busy_weekly, day, lot, slow_weekly, weekly }
 
@@ -135,4 +137,19 @@ test "slow sales aren't blamed for an item that wouldn't sell behind the top-up 
   (stock, forecast) = ([lot(20, expires: 30)], Forecast { ..slow_weekly(1, 0), busy_sales: 1 })
   expect plan(spiral, stock, forecast).findings[0].only_if_slow
   expect not plan(Spiral { ..spiral, min_items: 10 }, stock, forecast).findings[0].only_if_slow
+}
+
+test "the shortfall is how many items the spiral is left below its minimum" {
+  (min_items, shortfall) = each((0, 0), (2, 0), (3, 0), (4, 1), (12, 9))
+  spiral = Spiral { capacity: 12, load_end: each(End.all), items: [day(-1), day(60)], min_items }
+  expect plan(spiral, [lot(2, expires: 120)], busy_weekly(0.1, 0.2)).shortfall == shortfall
+}
+
+test "a caller can't ask for a minimum above the capacity" {
+  sim.allow_panics(1)
+  min_items = each(2, 1 << 56)
+  expect tasks.isolated(() => Spiral {
+    ..loaded_at_back(1, []),
+    min_items,
+  }) fails tasks.StopReport { .. }
 }
