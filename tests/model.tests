@@ -2,7 +2,7 @@
 // a driver could do, and so needs a small spiral. The other reaches real sizes.
 import random
 import refill { End }
-import ./worlds { Carton, Score, World, full_size_world, million, with_rates }
+import ./worlds { Carton, Score, World, full_size_world, million, with_minimum, with_rates }
 
 type Day = Int where -1 <= it <= 8
 type Price = Int where 0 <= it <= 4
@@ -61,6 +61,8 @@ fn SmallWorld.check(self, slower_by: Quarters? = none, busier_by: Few? = none) {
     .min()
   world.check(best_score)
   expect best_score_by_rows(world) == best_score
+
+  for min_items in 1..=world.capacity { World { ..world, min_items }.check_top_up() }
 }
 
 test "no safe plan has a better score" (world: SmallWorld) { world.check() }
@@ -177,6 +179,15 @@ test "nor has one with the optional rates" (seed: u64) {
   plain = full_size_world(edit rng, next_visit: rng.between(1, 21))
   world = with_rates(edit rng, plain)
   world.check(best_score_by_rows(world))
+}
+
+test "a spiral of 10 to 30 is topped up as if by hand" (seed: u64) {
+  var rng = random.new(seed)
+  for _ in 0..10 {
+    plain = full_size_world(edit rng, next_visit: rng.between(1, 21))
+    rated = with_rates(edit rng, plain)
+    with_minimum(edit rng, rated).check_top_up()
+  }
 }
 
 // The planner stops at the first count that would overfill the spiral, which is 2 here. The model

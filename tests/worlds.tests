@@ -1,6 +1,6 @@
 // What the models share: one spiral at one visit, and the score of a refill, which they find by
 // playing the sales out a day at a time. Dates are Ints, counted from the visit. Only `plan`, the
-// two kinds of effects and `check` call the library.
+// two kinds of effects and the checks call the library.
 import random { Rng }
 import refill { Costs, End, Plan, Spiral }
 import time
@@ -24,6 +24,7 @@ pub data World {
   missed_sale: Int,
   slow_rate: Int? = none,  // These two are also sales in a million days.
   busy_rate: Int? = none,
+  min_items: Int = 0,
 }
 
 pub fn World.slowed(self) -> World {
@@ -66,9 +67,13 @@ pub fn World.at_risk(self, contents: [Int]) -> Int {
 // A lower score is better: first the cost, then the items pulled, at risk and not added.
 pub type Score = (Int, Int, Int, Int)
 
-// Returns none if these contents aren't allowed.
+fn World.contents(self, kept: [Int], added: [Int]) -> List<Int> {
+  if @load_end == :front { added + kept } else { kept + added }
+}
+
+// Returns none if these contents aren't allowed in the usual plan.
 pub fn World.score(self, kept: [Int], added: [Int]) -> Score? {
-  contents = if @load_end == :front { added + kept } else { kept + added }
+  contents = @contents(kept, added)
   if contents.size > @capacity { return none }
   if @cover() is some(cover) and not added.is_empty() and contents.size > cover { return none }
   _ = try @slowed().play(contents)
@@ -78,10 +83,37 @@ pub fn World.score(self, kept: [Int], added: [Int]) -> Score? {
   (cost, pulled, @at_risk(contents), @stock.sum(carton => carton.count) - added.size)
 }
 
+// Returns the fresh items once a refill has been topped up, an item at a time. Each is the oldest
+// that's expected to sell in its place, and that lets nothing expire when slow sales are played
+// out.
+fn World.topped_up(self, kept: [Int], usual: [Int]) -> List<Int> {
+  var added = copy usual
+  while kept.size + added.size < @min_items {
+    ahead = if @load_end == :front { added.size } else { kept.size + added.size }
+    usable = @stock.map(carton => carton.expires).filter(expires => {
+      in_stock = @stock.sum(carton => if carton.expires == expires { carton.count } else { 0 })
+      added.count(each => each == expires) < in_stock
+        and not @is_at_risk(ahead, expires)
+        and @slowed().play(@contents(kept, added + [expires])) is not none
+    })
+
+    oldest = usable.min() else break
+    added.push(oldest)
+  }
+
+  added
+}
+
 pub fn day_number(date: time.Date) -> Int { time.days_between(day(0), date) }
 
 fn World.arguments(self) -> (Spiral, List<Lot>, Forecast, Costs) {
-  spiral = Spiral { capacity: @capacity, load_end: @load_end, items: @items.map(day) }
+  spiral = Spiral {
+    capacity: @capacity,
+    load_end: @load_end,
+    items: @items.map(day),
+    min_items: @min_items,
+  }
+
   forecast = Forecast {
     visit: visit_again_in(@next_visit),
     daily_sales: DailySales.units(@sales_in_a_million_days),
@@ -122,12 +154,33 @@ pub fn World.true_effects(self) -> Effects {
   }
 }
 
-// Expects the library's plan to have the best score, and to count its own misses and risks right.
+fn kept_by(result: Plan) -> List<Int> {
+  result.findings.filter(each => each.verdict == :keep).map(each => day_number(each.expires))
+}
+
+// Expects the library's plan to have the best score. The world must have no minimum.
 pub fn World.check(self, best_score: Score?) {
   result = @plan()
-  kept = result.findings.filter(each => each.verdict == :keep).map(each => day_number(each.expires))
-  added = result.added.map(day_number)
-  expect @score(kept, added) is some(score) and score == best_score
+  expect @score(kept_by(result), result.added.map(day_number)) is some(score)
+    and score == best_score
+  @check_counts(result)
+}
+
+// Expects the library's plan to be the usual one, topped up.
+pub fn World.check_top_up(self) {
+  (usual, result) = (World { ..self, min_items: 0 }.plan(), @plan())
+  if usual.contents().size >= @min_items { expect result == usual }
+
+  kept = kept_by(usual)
+  added = @topped_up(kept, usual.added.map(day_number))
+  expect result.findings.map(each => each.verdict) == usual.findings.map(each => each.verdict)
+  expect result.contents().map(day_number) == @contents(kept, added)
+  expect result.shortfall == max(@min_items - kept.size - added.size, 0)
+  @check_counts(result)
+}
+
+// Expects a plan to count its own misses and risks right, and what each rate changed.
+fn World.check_counts(self, result: Plan) {
   expect @play(result.contents().map(day_number)) == Int(result.missed_sales())
   expect @at_risk(result.contents().map(day_number)) == result.at_risk_count()
   expect @effects() == @true_effects()
@@ -179,4 +232,10 @@ pub fn with_rates(edit rng: Rng, world: World) -> World {
     slow_rate: slow_rates[rng.below(slow_rates.size)],
     busy_rate: busy_rates[rng.below(busy_rates.size)],
   }
+}
+
+// Gives a world a minimum. Half are near the capacity, where a usual plan most often falls short.
+pub fn with_minimum(edit rng: Rng, world: World) -> World {
+  lowest = if rng.chance(0.5) { 0 } else { world.capacity - 3 }
+  World { ..world, min_items: rng.between(lowest, world.capacity) }
 }
