@@ -40,6 +40,7 @@ MachineFile is Json
 data SpiralEntry {
   name: Name,
   capacity: Capacity,
+  min_items: Size = 0,
   daily_sales: DailySales,
   slow_sales: DailySales? = none,
   busy_sales: DailySales? = none,
@@ -49,6 +50,7 @@ data SpiralEntry {
   costs: Costs = Costs {},
 }
   where items.size <= capacity, "has more items than its capacity",
+    min_items <= capacity, "min_items can't be above capacity",
     (slow_sales else daily_sales) <= daily_sales, "slow_sales can't be above daily_sales",
     (busy_sales else daily_sales) >= daily_sales, "busy_sales can't be below daily_sales"
 
@@ -68,7 +70,12 @@ pub fn read(source: [u8]) -> Machine {
     names_by_reading[reading] = entry.name
     slots.push(Slot {
       name: entry.name,
-      spiral: Spiral { capacity: entry.capacity, load_end: entry.load_end, items: entry.items },
+      spiral: Spiral {
+        capacity: entry.capacity,
+        load_end: entry.load_end,
+        items: entry.items,
+        min_items: entry.min_items,
+      },
       stock: entry.fresh,
       forecast: Forecast {
         visit,

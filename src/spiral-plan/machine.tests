@@ -136,6 +136,14 @@ expect complaint("1.5", `1, "busy_sales": 0.999999`)
 
 expect complaint("1.5", `1, "slow_sales": 1, "busy_sales": 1`) == "accepted"
 
+expect complaint("1.5", `1, "min_items": 3`) == `"spirals[0]": min_items can't be above capacity`
+
+expect complaint("1.5", `1, "min_items": -1`)
+  == `"spirals[0].min_items": must be at least 0, and not too large`
+
+expect complaint("1.5", `1, "min_items": 1.5`) == `"spirals[0].min_items": must be a whole number`
+expect complaint("1.5", `1, "min_items": null`) == `"spirals[0].min_items": is null`
+
 expect complaint("front", "top") == `"spirals[0].load_end": must be front or back`
 
 expect complaint("2027-01-08", "2027-02-30")

@@ -22,7 +22,7 @@ pub fn driver_sheet(machine: Machine) -> Text {
   for slot in machine.slots {
     plan = refill.plan(slot.spiral, slot.stock, slot.forecast, slot.costs)
     sheet.add("\n{printf.replace_control_chars(slot.name)}\n")
-    lines = instructions(plan) + outcome(slot, plan) + rate_notes(slot)
+    lines = instructions(plan) + outcome(slot, plan) + rate_notes(slot) + minimum_note(slot, plan)
     for line in lines { sheet.add("  {line}\n") }
     pulled += plan.pulled_count()
     added += plan.added.size
@@ -89,6 +89,11 @@ fn rate_notes(slot: Slot) -> List<Text> {
   }
 
   lines
+}
+
+fn minimum_note(slot: Slot, plan: Plan) -> List<Text> {
+  if plan.shortfall == 0 { return [] }
+  ["Note: left {plan.shortfall} below its minimum of {slot.spiral.min_items}."]
 }
 
 fn describe(batch: Batch) -> Text { "{batch.count} x {batch.expires}" }

@@ -5,7 +5,7 @@ import time { Date }
 import server/scenarios { run_command }
 import ./main
 import /tests/samples { day }
-import /tests/worlds { World, day_number, full_size_world, million, with_rates }
+import /tests/worlds { World, day_number, full_size_world, million, with_minimum, with_rates }
 
 fn rate_field(name: Str, rate: Int?) -> Text {
   millionths = rate else return ""
@@ -20,6 +20,7 @@ fn entry(name: Str, world: World) -> Text {
     \{"name": "{name}", "capacity": {world.capacity}, "load_end": "{world.load_end.name}",
      {rate_field("daily_sales", world.sales_in_a_million_days)}
      {rate_field("slow_sales", world.slow_rate)} {rate_field("busy_sales", world.busy_rate)}
+     {if world.min_items > 0 { "\"min_items\": {world.min_items}," } else { "" }}
      "items": [{items.join(", ")}], "fresh": [{fresh.join(", ")}],
      "costs": \{"pulled_item": {world.pulled_item}, "missed_sale": {world.missed_sale}}}
     """
@@ -150,6 +151,11 @@ fn check_summary(world: World, done: Outcome, lines: [Str]) {
     notes.push("  Note: don't top it up, since busy sales would take only {cover}.")
   }
 
+  lacking = world.min_items - done.contents.size
+  if lacking > 0 {
+    notes.push("  Note: left {lacking} below its minimum of {world.min_items}.")
+  }
+
   expect lines[1 + listed.size..].join("\n") == notes.join("\n")
 }
 
@@ -178,7 +184,8 @@ test "following the printed sheet leaves the planned contents" (seed: u64) with 
   next_visit = rng.between(1, 21)
   for _ in 0..rng.between(0, 12) {
     plain = full_size_world(edit rng, next_visit)
-    worlds += [plain, with_rates(edit rng, plain)]
+    rated = with_rates(edit rng, plain)
+    worlds += [plain, rated, with_minimum(edit rng, rated)]
   }
 
   for at, world in worlds { entries.push(entry("S{at}", world)) }
