@@ -148,16 +148,23 @@ pub fn inspect(items: [Date], fresh_ahead: Size, forecast: Forecast) -> List<Fin
   findings
 }
 
-// Returns how many fresh items, up to `wanted`, can go in front of `items` with all of those still
-// safe. They have to be safe with none in front.
-internal fn room_in_front(items: [Date], wanted: Size, forecast: Forecast) -> Size {
-  proved require every at, expires in items { forecast.is_safe(at + 1, expires) }
+// Returns how many fresh items, up to `wanted`, can go in front with every kept item still safe.
+internal fn room_in_front(findings: [Finding], wanted: Size, forecast: Forecast) -> Size {
+  proved require keeps_only_safe(findings, 0, forecast)
+  claim result <= wanted and keeps_only_safe(findings, result, forecast)
+  claim result == wanted or not keeps_only_safe(findings, result + 1, forecast)
 
   slow = forecast.slowed()
-  var room = wanted
-  for at, expires in items {
-    if expires < forecast.visit.next {
-      room = Size(min(slow.sales_through(expires) - (at + 1), room))
+  var room = wanted, kept_so_far = 0
+  for at, finding in findings {
+    invariant kept_so_far == count_kept(findings[..at])
+    invariant room <= wanted and keeps_only_safe(findings[..at], room, forecast)
+    invariant room == wanted or not keeps_only_safe(findings[..at], room + 1, forecast)
+
+    if finding.verdict != :keep { continue }
+    kept_so_far += 1
+    if finding.expires < forecast.visit.next {
+      room = Size(min(slow.sales_through(finding.expires) - kept_so_far, room))
     }
   }
 
@@ -186,4 +193,28 @@ pub proof fn no_choice_keeps_more(
 
 pub proof fn delay_saves_nothing(items: [Date], ahead: Int, forecast: Forecast) {
   claim most_kept(items, ahead + 1, forecast) <= most_kept(items, ahead, forecast)
+}
+
+// With more in front, as many old items stay just if all those that were kept are still safe.
+internal proof fn more_in_front_keeps_as_many(
+  findings: [Finding],
+  items: [Date],
+  ahead: Int,
+  more_ahead: Int,
+  size: Int,
+  forecast: Forecast,
+) {
+  spec lost = count_kept(findings[..size]) - most_kept(items[..size], more_ahead, forecast)
+
+  require 0 <= size <= findings.size, findings.size == items.size, ahead <= more_ahead
+  require findings.map(finding => finding.expires) == items
+  require pulls_only_unsafe(findings, ahead, forecast), keeps_only_safe(findings, ahead, forecast)
+  decreases size
+
+  claim 0 <= lost <= more_ahead - ahead
+  claim (lost == 0) == keeps_only_safe(findings[..size], more_ahead, forecast)
+
+  if size > 0 {
+    more_in_front_keeps_as_many(findings, items, ahead, more_ahead, size - 1, forecast)
+  }
 }

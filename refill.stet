@@ -8,9 +8,10 @@ import ./driver { after_pulling }
 import ./forecast { Forecast }
 import ./inspection {
   Finding, blames_slow_sales_truly, count_kept, delay_saves_nothing, gives_true_reasons, inspect,
-  keeps_in_order, keeps_only_safe, kept, most_kept, no_choice_keeps_more, pulls_only_unsafe,
-  room_in_front,
+  keeps_in_order, keeps_only_safe, kept, more_in_front_keeps_as_many, most_kept,
+  no_choice_keeps_more, pulls_only_unsafe, room_in_front,
 }
+import ./rates { keeping_as_many_keeps_the_same, pull_the_same }
 import ./stock {
   Lot, Row, count_dated, has_one_to_sell, is_in_stock, passes_over_none, select, sells_at_most,
 }
@@ -104,6 +105,21 @@ pub fn Plan.at_risk_count(self) -> Size {
   count
 }
 
+// Says that a refill can't be topped up. Either no choice of stock would fill one more place with
+// an item that sells safely, or one more in front would push out an old item.
+pub spec fn has_no_room_for_more(
+  counts: Counts,
+  spiral: Spiral,
+  stock: [Lot],
+  forecast: Forecast,
+) -> Bool {
+  match spiral.load_end {
+    :front => sells_at_most(stock, 0, counts.added, forecast)
+      or most_kept(spiral.items, counts.added + 1, forecast) < counts.kept
+    :back => sells_at_most(stock, counts.kept, counts.added, forecast)
+  }
+}
+
 // Returns the safe plan that costs least. Of those, the usual plan is the one that pulls fewest
 // items, then puts fewest at risk, and then adds most. If that leaves fewer than `min_items`, it's
 // topped up. It doesn't look ahead to later refills, so spare items in front may still cost a pull
@@ -166,30 +182,114 @@ pub fn plan(spiral: Spiral, stock: [Lot], forecast: Forecast, costs: Costs = Cos
     count_kept(result.findings) + result.added.size > 0
   }
 
-  usual = usual_plan(Spiral { ..spiral, min_items: 0 }, stock, forecast, costs)
+  // The shortfall is right, and is left only where no more could go in.
+  claim result.shortfall == max(spiral.min_items - result.contents().size, 0)
+  claim result.shortfall == 0 or has_no_room_for_more(result.counts(), spiral, stock, forecast)
+
+  no_minimum = Spiral { ..spiral, min_items: 0 }
+  usual = usual_plan(no_minimum, stock, forecast, costs)
+  proof adding_more_is_still_cheapest(
+    usual.counts(),
+    usual.counts(),
+    no_minimum,
+    spiral,
+    stock,
+    forecast,
+    costs,
+  )
   if usual.contents().size >= spiral.min_items { return usual }
 
-  var topped_up = top_up(spiral, kept(usual.findings), stock, forecast)
+  var topped_up = top_up(usual, spiral, stock, forecast)
+  proof adding_more_is_still_cheapest(
+    usual.counts(),
+    topped_up.counts(),
+    no_minimum,
+    spiral,
+    stock,
+    forecast,
+    costs,
+  )
+  prove if spiral.load_end == :back {
+    ahead = count_kept(topped_up.findings)
+    room = fill_limit(spiral, forecast) - ahead
+    passes_over_none(topped_up.added, topped_up.leftover, ahead, room, forecast)
+  } by {
+    // Below the cover, the usual plan stopped only because no more would sell.
+    ahead = count_kept(usual.findings)
+    is_no_longer(topped_up.added, stock, ahead, usual.added.size, forecast)
+    if fill_limit(spiral, forecast) > spiral.min_items {
+      prove every lot in topped_up.leftover {
+        not forecast.sells_safely(ahead + topped_up.added.size + 1, lot.expires)
+      }
+    }
+  }
+
   topped_up.shortfall = spiral.min_items - topped_up.contents().size
   topped_up
 }
 
 fn usual_plan(spiral: Spiral, stock: [Lot], forecast: Forecast, costs: Costs) -> Plan {
+  claim result.is_sound(spiral, stock, forecast)
+  claim result.counts().is_cheapest(spiral, stock, forecast, costs)
+  claim every at, expires in result.contents() { forecast.is_safe(at + 1, expires) }
+
   match spiral.load_end {
     :front => plan_front(spiral, stock, forecast, costs)
     :back => plan_back(spiral, stock, forecast)
   }
 }
 
-// Fills the spiral as near to its minimum as it can, and still keeps the items in `staying`. So a
+// Fills the spiral as near to its minimum as it can, and still keeps all that `usual` does. So a
 // top-up costs nothing: no good item is thrown away for the sake of looks.
-fn top_up(spiral: Spiral, staying: [Date], stock: [Lot], forecast: Forecast) -> Plan {
+fn top_up(usual: Plan, spiral: Spiral, stock: [Lot], forecast: Forecast) -> Plan {
+  spec before = usual.counts()
+  spec after = result.counts()
+
+  proved require usual.is_sound(spiral, stock, forecast)
+  proved require before.kept + before.added < spiral.min_items
+  claim result.is_sound(spiral, stock, forecast)
+  claim every at, expires in result.contents() { forecast.is_safe(at + 1, expires) }
+  claim if spiral.load_end == :back {
+    room = spiral.min_items - after.kept
+    passes_over_none(result.added, result.leftover, after.kept, room, forecast)
+  }
+
+  claim after.kept == before.kept and before.added <= after.added <= spiral.min_items - after.kept
+  claim after.kept + after.added == spiral.min_items
+    or has_no_room_for_more(after, spiral, stock, forecast)
+
   match spiral.load_end {
     :front => {
-      count = room_in_front(staying, spiral.min_items - staying.size, forecast)
-      add_in_front(spiral, stock, count, forecast)
+      wanted = spiral.min_items - kept(usual.findings).size
+      room = room_in_front(usual.findings, wanted, forecast)
+      topped_up = add_in_front(spiral, stock, room, forecast)
+      spec added = topped_up.added.size
+      prove room >= usual.added.size
+      proof is_no_longer(usual.added, stock, 0, added, forecast)
+      proof more_in_front_keeps_as_many(
+        usual.findings, spiral.items, usual.added.size, added, spiral.items.size, forecast,
+      )
+      proof more_in_front_keeps_as_many(
+        usual.findings,
+        spiral.items,
+        usual.added.size,
+        added + 1,
+        spiral.items.size,
+        forecast,
+      )
+      topped_up
     }
-    :back => add_at_back(spiral, stock, spiral.min_items, forecast)
+    :back => {
+      topped_up = add_at_back(spiral, stock, spiral.min_items, forecast)
+      proof is_no_longer(
+        usual.added,
+        stock,
+        count_kept(usual.findings),
+        topped_up.added.size,
+        forecast,
+      )
+      topped_up
+    }
   }
 }
 
@@ -218,6 +318,8 @@ fn plan_back(spiral: Spiral, stock: [Lot], forecast: Forecast) -> Plan {
 
 // Puts fresh items behind the kept ones, until the spiral holds `limit` or no more would sell.
 fn add_at_back(spiral: Spiral, stock: [Lot], limit: Size, forecast: Forecast) -> Plan {
+  claim every at, expires in result.contents() { forecast.is_safe(at + 1, expires) }
+
   findings = inspect(spiral.items, 0, forecast)
   ahead = kept(findings).size
   room = max(limit - ahead, 0)  // The kept items may be above the cover.
@@ -277,6 +379,7 @@ fn add_in_front(spiral: Spiral, stock: [Lot], count: Size, forecast: Forecast) -
   claim result.findings.size == spiral.items.size and result.forecast == forecast
   claim result.added.size <= count and result.load_end == :front
   claim forecast.all_sell(0, result.added)
+  claim every at, expires in result.contents() { forecast.is_safe(at + 1, expires) }
   claim if count > 0 and has_one_to_sell(stock, 0, forecast) { result.added.size > 0 }
   claim result.added.size == count or sells_at_most(stock, 0, result.added.size, forecast)
 
@@ -306,6 +409,41 @@ fn Plan.rank(self, costs: Costs) -> (i128, Size, Size, Int) {
   sales = min(@forecast.demand(), @contents().size)
   cost = i128(costs.pulled_item) * @pulled_count() - sales * costs.missed_sale
   (cost, @pulled_count(), @at_risk_count(), -@added.size)
+}
+
+// A minimum changes only a plan that falls short of it. Then it pulls the same items, and leaves at
+// least as many as before, but no more than the minimum.
+pub proof fn a_minimum_only_tops_up(
+  spiral: Spiral,
+  stock: [Lot],
+  forecast: Forecast,
+  costs: Costs,
+) {
+  claim if plan(Spiral { ..spiral, min_items: 0 }, stock, forecast, costs) returns usual
+      and usual.contents() returns before
+      and plan(spiral, stock, forecast, costs) returns ours
+      and ours.contents() returns after {
+    if before.size >= spiral.min_items {
+      ours == usual
+    } else {
+      before.size <= after.size <= spiral.min_items and pull_the_same(ours.findings, usual.findings)
+    }
+  }
+
+  if plan(Spiral { ..spiral, min_items: 0 }, stock, forecast, costs) returns usual
+      and usual.contents() returns _
+      and plan(spiral, stock, forecast, costs) returns ours
+      and ours.contents() returns _ {
+    prove count_kept(ours.findings) == count_kept(usual.findings)
+    keeping_as_many_keeps_the_same(
+      ours.findings,
+      ours.fresh_ahead(),
+      usual.findings,
+      usual.fresh_ahead(),
+      ours.findings.size,
+      forecast,
+    )
+  }
 }
 
 // The harm that a plan must rule out, stated day by day and without the planner's rule: an item

@@ -26,7 +26,7 @@ proof fn is_no_worse_than_with_another_busy_rate(
 
 // Over the first `size` items, the refill with more in front never keeps more. Once it has pulled
 // an item that the other keeps, it never catches up.
-proof fn keeping_as_many_keeps_the_same(
+internal proof fn keeping_as_many_keeps_the_same(
   ours: [Finding],
   our_ahead: Int,
   theirs: [Finding],

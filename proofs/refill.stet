@@ -155,3 +155,57 @@ proof fn the_better_rank_is_no_worse(
 
   delay_saves_nothing(spiral.items, count - 1, forecast)
 }
+
+// What's true of a plan however many it adds: it judges the old items truly, behind its refill, and
+// gives each place the oldest fresh item that sells safely there.
+spec fn Plan.is_sound(self, spiral: Spiral, stock: [Lot], forecast: Forecast) -> Bool {
+  ahead = if spiral.load_end == :front { 0 } else { count_kept(@findings) }
+  @load_end == spiral.load_end
+    and @forecast == forecast
+    and @shortfall == 0
+    and @findings.map(finding => finding.expires) == spiral.items
+    and pulls_only_unsafe(@findings, @fresh_ahead(), forecast)
+    and keeps_only_safe(@findings, @fresh_ahead(), forecast)
+    and gives_true_reasons(@findings, spiral.items, forecast)
+    and blames_slow_sales_truly(@findings, @fresh_ahead(), forecast)
+    and count_kept(@findings) == most_kept(spiral.items, @fresh_ahead(), forecast)
+    and forecast.all_sell(ahead, @added)
+    and passes_over_none(@added, @leftover, ahead, @added.size, forecast)
+    and every date: Date {
+      @added.count(each => each == date) + count_dated(@leftover, date) == count_dated(stock, date)
+    }
+}
+
+proof fn is_no_longer(added: [Date], stock: [Lot], ahead: Int, most: Int, forecast: Forecast) {
+  require is_in_stock(added, stock), forecast.all_sell(ahead, added)
+  claim if sells_at_most(stock, ahead, most, forecast) { added.size <= most }
+
+  row = Row { dates: added }
+  prove is_in_stock(row.dates, stock)
+}
+
+// A top-up pulls nothing more and misses no more sales, and a minimum allows no new rival.
+proof fn adding_more_is_still_cheapest(
+  usual: Counts,
+  ours: Counts,
+  no_minimum: Spiral,
+  spiral: Spiral,
+  stock: [Lot],
+  forecast: Forecast,
+  costs: Costs,
+) {
+  require no_minimum == Spiral { ..spiral, min_items: 0 }
+  require usual.is_cheapest(no_minimum, stock, forecast, costs)
+  require ours.kept == usual.kept, ours.added >= usual.added
+  claim ours.is_cheapest(spiral, stock, forecast, costs)
+
+  keeping_and_selling_more_is_no_worse(ours, usual, spiral, forecast, costs)
+  prove every rival: Rival {
+    if rival.is_allowed(spiral, stock, forecast) {
+      ours.is_no_worse(rival.counts(spiral), spiral, forecast, costs)
+    }
+  } by {
+    prove rival.is_allowed(no_minimum, stock, forecast)
+    prove usual.is_no_worse(rival.counts(no_minimum), no_minimum, forecast, costs)
+  }
+}
