@@ -188,15 +188,6 @@ pub fn plan(spiral: Spiral, stock: [Lot], forecast: Forecast, costs: Costs = Cos
 
   no_minimum = Spiral { ..spiral, min_items: 0 }
   usual = usual_plan(no_minimum, stock, forecast, costs)
-  proof adding_more_is_still_cheapest(
-    usual.counts(),
-    usual.counts(),
-    no_minimum,
-    spiral,
-    stock,
-    forecast,
-    costs,
-  )
   if usual.contents().size >= spiral.min_items { return usual }
 
   var topped_up = top_up(usual, spiral, stock, forecast)
@@ -264,30 +255,26 @@ fn top_up(usual: Plan, spiral: Spiral, stock: [Lot], forecast: Forecast) -> Plan
       room = room_in_front(usual.findings, wanted, forecast)
       topped_up = add_in_front(spiral, stock, room, forecast)
       spec added = topped_up.added.size
-      prove room >= usual.added.size
-      proof is_no_longer(usual.added, stock, 0, added, forecast)
+      spec items = spiral.items
+
+      // The kept items are safe behind this many. If `room` is what stopped it, one more is too
+      // many.
       proof more_in_front_keeps_as_many(
-        usual.findings, spiral.items, usual.added.size, added, spiral.items.size, forecast,
+        usual.findings, items, before.added, added, items.size, forecast,
       )
       proof more_in_front_keeps_as_many(
         usual.findings,
-        spiral.items,
-        usual.added.size,
+        items,
+        before.added,
         added + 1,
-        spiral.items.size,
+        items.size,
         forecast,
       )
       topped_up
     }
     :back => {
       topped_up = add_at_back(spiral, stock, spiral.min_items, forecast)
-      proof is_no_longer(
-        usual.added,
-        stock,
-        count_kept(usual.findings),
-        topped_up.added.size,
-        forecast,
-      )
+      proof is_no_longer(usual.added, stock, before.kept, topped_up.added.size, forecast)
       topped_up
     }
   }
@@ -345,7 +332,6 @@ fn plan_front(spiral: Spiral, stock: [Lot], forecast: Forecast, costs: Costs) ->
     invariant best_count == 0
       or add_in_front(spiral, stock, best_count, forecast).contents().size <= limit
     invariant add_in_front(spiral, stock, best_count, forecast).added.size == best_count
-    invariant last_tried == count - 1 and best_count <= last_tried
     invariant if would_be_empty and count > 1 { best_count > 0 }
     invariant every tried in 0..count {
       in_front(spiral, best_count, forecast)
@@ -434,7 +420,6 @@ pub proof fn a_minimum_only_tops_up(
       and usual.contents() returns _
       and plan(spiral, stock, forecast, costs) returns ours
       and ours.contents() returns _ {
-    prove count_kept(ours.findings) == count_kept(usual.findings)
     keeping_as_many_keeps_the_same(
       ours.findings,
       ours.fresh_ahead(),

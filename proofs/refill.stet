@@ -106,6 +106,8 @@ proof fn front_is_cheapest(
 
     tried = in_front(spiral, min(sold, last), forecast)
     no_choice_keeps_more(spiral.items, rival.pulled, tried.added, theirs.added, forecast)
+
+    // That plan keeps as many as the rival, and sells as many.
     keeping_and_selling_more_is_no_worse(tried, theirs, spiral, forecast, costs)
 
     // The search tried that plan, and chose ours.
@@ -179,9 +181,6 @@ spec fn Plan.is_sound(self, spiral: Spiral, stock: [Lot], forecast: Forecast) ->
 proof fn is_no_longer(added: [Date], stock: [Lot], ahead: Int, most: Int, forecast: Forecast) {
   require is_in_stock(added, stock), forecast.all_sell(ahead, added)
   claim if sells_at_most(stock, ahead, most, forecast) { added.size <= most }
-
-  row = Row { dates: added }
-  prove is_in_stock(row.dates, stock)
 }
 
 // A top-up pulls nothing more and misses no more sales, and a minimum allows no new rival.
@@ -200,12 +199,4 @@ proof fn adding_more_is_still_cheapest(
   claim ours.is_cheapest(spiral, stock, forecast, costs)
 
   keeping_and_selling_more_is_no_worse(ours, usual, spiral, forecast, costs)
-  prove every rival: Rival {
-    if rival.is_allowed(spiral, stock, forecast) {
-      ours.is_no_worse(rival.counts(spiral), spiral, forecast, costs)
-    }
-  } by {
-    prove rival.is_allowed(no_minimum, stock, forecast)
-    prove usual.is_no_worse(rival.counts(no_minimum), no_minimum, forecast, costs)
-  }
 }
