@@ -40,3 +40,17 @@ expect_total 10000 40 back 'In all, pull 100000 and add 300000.' \
 expect_total 1 2000 front 'In all, pull 1000 and add 2000.' '"slow_sales": 0, "busy_sales": 2000,'
 expect_total 1 1000000 back 'In all, pull 250000 and add 750000.' \
   '"slow_sales": 250000, "busy_sales": 1000000,'
+
+# Plans a spiral whose minimum is its capacity, far above the cover. Takes the end, the capacity,
+# the number of fresh items, and a line of the sheet.
+expect_top_up() {
+  printf '{"today": "2027-01-06", "next_visit": "2027-01-13", "spirals": [{"name": "S",
+    "load_end": "%s", "capacity": %d, "min_items": %d, "items": ["2027-03-01"],
+    "daily_sales": 10, "slow_sales": 5, "busy_sales": 20,
+    "fresh": [{"expires": "2500-01-01", "count": %d}]}]}' "$1" "$2" "$2" "$3" > machine.json
+  "$PROGRAM" machine.json > sheet
+  grep -qF "$4" sheet || { echo "$1, $2: expected '$4', but got: $(cat sheet)"; exit 1; }
+}
+
+expect_top_up front 4000 2999 'Note: left 1000 below its minimum of 4000.'
+expect_top_up back 1000000 1000000 'In all, pull 0 and add 999999.'
