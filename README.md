@@ -40,6 +40,7 @@ The file is JSON, with the dates `today` and `next_visit`, and a list of `spiral
 |-|-|
 | `name` | What the driver calls it. No two may read the same, as `"A1"` and `"a1 "` do. |
 | `capacity` | How many items it holds, at least 1. |
+| `min_items` | Optional. How many it should hold when the driver leaves, from 0 (the default) up to `capacity`. |
 | `daily_sales` | Expected sales a day, with up to 6 decimal places. |
 | `slow_sales` | Optional. Sales a day in a slow week, from 0 up to `daily_sales`, in the same form. |
 | `busy_sales` | Optional. Sales a day in a busy week, at least `daily_sales`, in the same form. |
@@ -60,9 +61,10 @@ mean more pulls or missed sales. At 0, only items that last until the next visit
 don't give it, it's `daily_sales`.
 
 **`busy_sales` limits spare items.** The *cover* is that rate times the days until the next visit,
-rounded up. A refill stops at the cover, counting the items that are kept, but nothing is pulled to
-get down to it. A lower busy rate leaves fewer spare items. It never changes which items are pulled,
-and never adds an expected missed sale. If you don't give it, there's no such limit.
+rounded up. A refill stops at the cover, counting the items that are kept, unless `min_items` asks
+for more. Nothing is pulled to get down to it. A lower busy rate leaves fewer spare items. It never
+changes which items are pulled, and never adds an expected missed sale. If you don't give it,
+there's no such limit.
 
 In examples/rates.json, a spiral of 12 usually sells one milk a day. The next visit is in a week.
 
@@ -86,6 +88,38 @@ only one of that date goes in. A busy week sells 9.1, so the cover is 10, and tw
 The first note shows the plan without `slow_sales`, and is printed only if a count differs. The
 second gives the cover, and is printed only if the spiral would get more without `busy_sales`.
 
+## Keeping a spiral looking stocked
+
+A busy rate can leave a slow seller with two items in a spiral of twelve, which looks neglected. Give
+it **`min_items`**, the whole number of items that it should hold when the driver leaves, kept ones
+included. If the usual plan leaves that many, nothing changes. Otherwise it's topped up with more of
+its fresh stock, oldest first, to that number and no further. The extra items are in the same "Add"
+line, and in every total.
+
+A top-up may go above the cover. At the front, it may also push old items so far back that they'll
+last until the next visit but may not sell. It stops short of the minimum if:
+
+- the fresh stock runs out;
+- no fresh item that's left is both safe in the next place and expected to sell there by its date; or
+- at the front, one more would make an old item unsafe. Nothing is pulled to make way for a top-up.
+
+In examples/minimum.json, the cover is 2, and the driver has only four fresh items.
+
+    "daily_sales": 0.1, "busy_sales": 0.2, "min_items": 6,
+    "items": ["2027-03-01"],
+    "fresh": [{"expires": "2027-05-06", "count": 4}]
+
+All four go in, and the spiral's last note says how many it still lacks:
+
+    C1 Mints
+      Add 4 at the back: 4 x 2027-05-06.
+      Found 1, pull 0, keep 1, add 4. That leaves 5 of 12.
+      Front to back: 1 x 2027-03-01, 4 x 2027-05-06.
+      Note: left 1 below its minimum of 6.
+
+The notes on the rates compare plans that have the same `min_items`. So "don't top it up" means to
+add no more than the sheet says, even where that's already above the cover.
+
 ## How it decides
 
 - An item is good through its date. Sales are counted from the day after the visit, in whole items.
@@ -100,7 +134,7 @@ second gives the cover, and is printed only if the spiral would get more without
   lowest cost in pulled items and missed sales. Raise `missed_sale` to keep a spiral fuller, or
   `pulled_item` to waste less. On a tie, the old items stay.
 - Beyond the expected sales, it adds spare items as long as they put no item at risk of not selling,
-  up to the cover if there's a busy rate.
+  up to the cover if there's a busy rate. Only then does it top up to `min_items`.
 - It plans one visit at a time. At the front, a spare item that's loaded now may be in the way of a
   later refill, and cost a pull or a sale then. A busy rate limits that.
 
@@ -143,6 +177,17 @@ test "a slow rate pulls an item, and a busy rate limits the refill" {
   expect effects.without_slow_sales == Totals { pulled: 0, added: 8 }
   expect effects.limiting_cover == 10
 }
+
+test "a minimum tops a spiral up, as far as the stock goes" {
+  visit = Visit { today: january(6), next: january(13) }
+  plan = refill.plan(
+    Spiral { capacity: 12, load_end: :back, items: [], min_items: 10 },
+    [Lot { expires: january(30), count: 9 }],
+    Forecast { visit, daily_sales: 1, busy_sales: 1 },
+  )
+
+  expect plan.added.size == 9 and plan.shortfall == 1
+}
 ```
 
 A fourth argument takes `Costs`. If spirals share stock, pass one plan's `leftover` to the next.
@@ -152,20 +197,28 @@ predicts the fate of a single item from its place, which is 1 at the front. That
 
 A `Reason` says why an item isn't safe at the slow rate. If the item would have sold at
 `daily_sales`, its finding and its pull also have `only_if_slow`, which the sheet gives as the
-reason. `rates.effects` takes the same arguments as `refill.plan`, and returns what the sheet's last
-two notes say.
+reason. `rates.effects` takes the same arguments as `refill.plan`, and returns what the sheet's two
+notes on the rates say. A plan's `shortfall` is how many items it leaves the spiral below its
+`min_items`, or 0.
 
 The time to plan a front-loaded spiral grows with the square of its size. One of 30 items takes
 well under a millisecond, and one of 10,000 takes about 3 seconds. With both rates, the sheet takes
-about four times as long, since its notes plan the spiral again.
+about four times as long, since its notes plan the spiral again. A busy rate keeps a larger spiral
+quick only if its `min_items` is small too.
 
 ## What's proved, and what's tested
 
-Proved, of every plan that `refill.plan` returns, for a spiral of any size and with any rates:
+Proved, of every plan that `refill.plan` returns, for a spiral of any size and with any rates and
+minimum:
 
 - No item is in the spiral past its date on any day up to and including the next visit, however
   unevenly sales come, so long as each day's running total is at least the slow rate's.
-- The spiral is never overfilled. A plan that adds anything leaves no more items than the cover.
+- The spiral is never overfilled. A plan that adds anything leaves no more items than the cover,
+  or than `min_items` if that's more.
+- If the plan with no minimum reaches `min_items`, the spiral gets exactly that plan. Otherwise the
+  same items are pulled, and it's left with at least as many items, but no more than `min_items`.
+- `shortfall` is how many items the spiral lacks. It's above 0 only if no choice of fresh stock would
+  fill one more place with an item that safely sells, or one more in front would push out an old one.
 - Giving a busy rate changes neither which items are pulled nor the number of expected missed sales.
 - Every old item is either kept, in its order, or pulled. Fresh ones go in only at the driver's end.
   For each date, the fresh items added and left over add up to the stock.
@@ -178,8 +231,8 @@ Proved, of every plan that `refill.plan` returns, for a spiral of any size and w
   the cover. None that costs the same pulls fewer, or pulls as many and misses fewer sales.
   cheapest.stet defines that.
 - Whatever the costs, a spiral isn't left empty while the driver has an item that would safely sell
-  in it. One that's loaded at the back is filled until it's full, it reaches the cover, or nothing
-  that's left would safely sell in the next place.
+  in it. One that's loaded at the back is filled until it's full, it reaches both the cover and
+  `min_items`, or nothing that's left would safely sell in the next place.
 - The counts of missed sales and of items at risk are right.
 - Pulling the numbered items, and then loading the batches in order, leaves exactly the plan's
   contents, and no item is named twice. That's proved of the steps that `driver.steps_for` returns,
@@ -197,17 +250,20 @@ anything in front of the item. If one does, that visit's plan judges it again.
 
 Only tested:
 
-- The last tie-breaks: that of the cheapest plans, it puts fewest items at risk, and then adds most.
-  So at the front, the number of spare items is only tested. Small spirals are compared with a model
-  that tries every refill, and spirals of 10 to 30 with one that searches place by place.
+- The last tie-breaks: that of the cheapest plans, the one with no minimum puts fewest items at
+  risk, and then adds most. So at the front, the number of spare items is only tested. Small spirals
+  are compared with a model that tries every refill, and spirals of 10 to 30 with one that searches
+  place by place.
 - What `rates.effects` returns, and so the two notes on the rates. It's compared with planning the
   whole spiral again without each rate.
-- Reading the file, giving each spiral's part of it to the planner, and wording the sheet. On
-  generated machines, a test follows the command's printed sheet line by line. It must end with the
-  plan's contents, and find every reason, count and note to be true.
+- Reading the file, giving each spiral's part of it to the planner, and wording the sheet. That
+  includes printing the note on the minimum just when there's a shortfall. On generated machines, a
+  test follows the command's printed sheet line by line. It must end with the plan's contents, and
+  find every reason, count and note to be true.
 - Refusing names that read the same, the messages for a mistake in the file, and the exit codes.
 - That another project can add the library, and run the example above.
 
-Checked at run time: the ranges of the inputs, that a spiral doesn't start overfilled, that the next
-visit is after today, and that the slow rate isn't above `daily_sales` nor the busy rate below it.
-The command refuses such a file, and a library caller gets a panic.
+Checked at run time: the ranges of the inputs, that a spiral doesn't start overfilled, that
+`min_items` isn't above the capacity, that the next visit is after today, and that the slow rate
+isn't above `daily_sales` nor the busy rate below it. The command refuses such a file, and a library
+caller gets a panic.
