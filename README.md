@@ -90,17 +90,18 @@ second gives the cover, and is printed only if the spiral would get more without
 
 ## Keeping a spiral looking stocked
 
-A busy rate can leave a slow seller with two items in a spiral of twelve, which looks neglected. Give
-it **`min_items`**, the whole number of items that it should hold when the driver leaves, kept ones
-included. If the usual plan leaves that many, nothing changes. Otherwise it's topped up with more of
-its fresh stock, oldest first, to that number and no further. The extra items are in the same "Add"
-line, and in every total.
+A busy rate can leave a slow seller with two items in a spiral of twelve, which looks neglected.
+Give it **`min_items`**, the whole number of items that it should hold when the driver leaves, kept
+ones included. If the usual plan leaves that many, nothing changes. Otherwise it's topped up with
+more of its fresh stock, oldest first, to that number and no further. The extra items are in the
+same "Add" line, and in every total.
 
 A top-up may go above the cover. At the front, it may also push old items so far back that they'll
 last until the next visit but may not sell. It stops short of the minimum if:
 
 - the fresh stock runs out;
-- no fresh item that's left is both safe in the next place and expected to sell there by its date; or
+- no fresh item that's left is both safe in the next place and expected to sell there by its date;
+  or
 - at the front, one more would make an old item unsafe. Nothing is pulled to make way for a top-up.
 
 In examples/minimum.json, the cover is 2, and the driver has only four fresh items.
@@ -217,8 +218,9 @@ minimum:
   or than `min_items` if that's more.
 - If the plan with no minimum reaches `min_items`, the spiral gets exactly that plan. Otherwise the
   same items are pulled, and it's left with at least as many items, but no more than `min_items`.
-- `shortfall` is how many items the spiral lacks. It's above 0 only if no choice of fresh stock would
-  fill one more place with an item that safely sells, or one more in front would push out an old one.
+- `shortfall` is how many items the spiral lacks. It's above 0 only if no choice of fresh stock
+  would fill one more place with an item that safely sells, or one more in front would push out an
+  old one.
 - Giving a busy rate changes neither which items are pulled nor the number of expected missed sales.
 - Every old item is either kept, in its order, or pulled. Fresh ones go in only at the driver's end.
   For each date, the fresh items added and left over add up to the stock.
