@@ -104,6 +104,10 @@ last until the next visit but may not sell. It stops short of the minimum if:
   or
 - at the front, one more would make an old item unsafe. Nothing is pulled to make way for a top-up.
 
+At the front, a minimum above the cover can waste a lot, since each visit's top-up goes ahead of the
+last one's spare items. In a simulated year of steady sales, about a fifth of the stock was pulled.
+At the back, none was.
+
 In examples/minimum.json, the cover is 2, and the driver has only four fresh items.
 
     "daily_sales": 0.1, "busy_sales": 0.2, "min_items": 6,
@@ -126,9 +130,9 @@ add no more than the sheet says, even where that's already above the cover.
 - An item is good through its date. Sales are counted from the day after the visit, in whole items.
 - An item is safe if it will sell by its date at the slow rate, or will still be good at the next
   visit. An old item stays if it's safe at the place that it has after the refill.
-- A pull gives the first reason that's true: the item has already expired; it would have sold at
-  `daily_sales`, but not if sales are slow; it would have stayed with no refill; or it just won't
-  sell in time.
+- A pull gives the first reason that's true: the item has already expired; behind the refill, it
+  would have sold at `daily_sales`, but not if sales are slow; it would have stayed with no refill;
+  or it just won't sell in time.
 - A fresh item goes in only where it's safe, and is expected to sell by its date at `daily_sales`.
   The oldest such item goes first. If there's none, the spiral stays short, or even empty.
 - At the front, each fresh item may force an old one out. The planner picks the number with the
@@ -137,7 +141,8 @@ add no more than the sheet says, even where that's already above the cover.
 - Beyond the expected sales, it adds spare items as long as they put no item at risk of not selling,
   up to the cover if there's a busy rate. Only then does it top up to `min_items`.
 - It plans one visit at a time. At the front, a spare item that's loaded now may be in the way of a
-  later refill, and cost a pull or a sale then. A busy rate limits that.
+  later refill, and cost a pull or a sale then. A busy rate limits that, unless `min_items` asks for
+  more than the cover.
 
 ## The library
 
@@ -196,10 +201,10 @@ A fourth argument takes `Costs`. If spirals share stock, pass one plan's `leftov
 predicts the fate of a single item from its place, which is 1 at the front. That goes by
 `daily_sales`, and `forecast.slowed().outlook` goes by the slow rate.
 
-A `Reason` says why an item isn't safe at the slow rate. If the item would have sold at
-`daily_sales`, its finding and its pull also have `only_if_slow`, which the sheet gives as the
-reason. `rates.effects` takes the same arguments as `refill.plan`, and returns what the sheet's two
-notes on the rates say. A plan's `shortfall` is how many items it leaves the spiral below its
+A `Reason` says why an item isn't safe at the slow rate. If the item would have sold behind the
+refill at `daily_sales`, its finding and its pull also have `only_if_slow`, which the sheet gives as
+the reason. `rates.effects` takes the same arguments as `refill.plan`, and returns what the sheet's
+two notes on the rates say. A plan's `shortfall` is how many items it leaves the spiral below its
 `min_items`, or 0.
 
 The time to plan a front-loaded spiral grows with the square of its size. One of 30 items takes
@@ -209,46 +214,45 @@ quick only if its `min_items` is small too.
 
 ## What's proved, and what's tested
 
-Proved, of every plan that `refill.plan` returns, for a spiral of any size and with any rates and
-minimum:
+The proofs are about one visit's plan, as `refill.plan` returns it, and not about reading the file
+or printing the sheet. They take the file to match the machine. They don't look ahead: an item
+that's expected to sell can still be pulled at a later visit, if that one loads others in front of
+it. Costs, missed sales and items at risk take `daily_sales` to be exact and steady, and count only
+whole sales.
 
-- No item is in the spiral past its date on any day up to and including the next visit, however
-  unevenly sales come, so long as each day's running total is at least the slow rate's.
-- The spiral is never overfilled. A plan that adds anything leaves no more items than the cover,
-  or than `min_items` if that's more.
-- If the plan with no minimum reaches `min_items`, the spiral gets exactly that plan. Otherwise the
-  same items are pulled, and it's left with at least as many items, but no more than `min_items`.
-- `shortfall` is how many items the spiral lacks. It's above 0 only if no choice of fresh stock
-  would fill one more place with an item that safely sells, or one more in front would push out an
-  old one.
-- Giving a busy rate changes neither which items are pulled nor the number of expected missed sales.
-- Every old item is either kept, in its order, or pulled. Fresh ones go in only at the driver's end.
-  For each date, the fresh items added and left over add up to the stock.
-- An old item is pulled only if, behind the refill and the kept items, it would expire unsold before
-  the next visit at the slow rate. Its `Reason` and its `only_if_slow` are true to the facts.
-- Every fresh item that's added is expected to sell by its date, and no older one that would safely
-  sell in that place is left over.
-- No safe plan costs less in items pulled now and sales missed through the next visit, whichever
-  items it pulls, and whichever fresh ones it loads, in any order. That includes plans that go above
-  the cover. None that costs the same pulls fewer, or pulls as many and misses fewer sales.
-  cheapest.stet defines that.
-- Whatever the costs, a spiral isn't left empty while the driver has an item that would safely sell
-  in it. One that's loaded at the back is filled until it's full, it reaches both the cover and
-  `min_items`, or nothing that's left would safely sell in the next place.
-- The counts of missed sales and of items at risk are right.
-- Pulling the numbered items, and then loading the batches in order, leaves exactly the plan's
-  contents, and no item is named twice. That's proved of the steps that `driver.steps_for` returns,
-  from which the sheet is worded, and not of the printed text.
+Below, a fresh item *suits* a place if it's safe there, and is expected to sell there by its date.
 
-`Forecast.outlook` is proved never to count on an expired item, or on a sale where there are none.
+Proved, for a spiral of any size, and with any rates, costs and minimum:
 
-Planning always ends, and doesn't panic. That proof doesn't cover time or memory. A plan to load
-billions of items runs out of memory at the back, and at the front it would run for years. The same
-goes for the slow rate's note, if the plan without that rate is so large.
-
-All of this takes the file to match the machine. Costs, missed sales and items at risk take
-`daily_sales` to be exact and steady. "Will sell by its date" also assumes that no later visit loads
-anything in front of the item. If one does, that visit's plan judges it again.
+- **Nothing expires in the spiral,** up to and including the day of the next visit. Sales may come
+  unevenly, so long as each day's running total is at least the slow rate's.
+- **It's never overfilled.** A plan that adds anything also stays within the cover, or within
+  `min_items` if that's more.
+- **Every item is accounted for.** An old one is either pulled, or kept in its order. A fresh one is
+  either added at the driver's end, or left over.
+- **An old item is pulled only if it isn't safe** at the place that it would have after the refill.
+  Its `Reason` and its `only_if_slow` are true.
+- **A fresh item goes only in a place that it suits,** and no older one that suits that place is
+  left over.
+- **No safe plan costs less** in items pulled now and sales missed through the next visit. That
+  covers any choice of pulls and fresh items, even above the cover. Of the plans that cost the same,
+  none pulls fewer, or pulls as many and misses fewer sales. cheapest.stet defines that.
+- **The driver never leaves a spiral empty** while holding an item that suits its first place. At
+  the back, filling goes on until the spiral is full, or has reached both the cover and `min_items`,
+  or nothing that's left suits the next place.
+- **A busy rate changes no pull,** nor the number of expected missed sales.
+- **A minimum only tops up.** If the plan with no minimum reaches `min_items`, the spiral gets just
+  that plan. Otherwise the same items are pulled, and it's left with at least as many items, but no
+  more than `min_items`.
+- **A top-up stops short only if** no choice of fresh stock would suit one more place, or one more
+  in front would make an old item unsafe.
+- **The counts are right:** missed sales, items at risk, and the `shortfall`.
+- **The driver's steps lead to the plan.** Making the pulls that `driver.steps_for` lists, and then
+  loading its batches in order, leaves just the plan's contents. No item is named twice.
+- **`Forecast.outlook` never counts on an expired item,** or on a sale where there are none.
+- **Planning always ends, and doesn't panic,** given enough time and memory. A plan to load billions
+  of items runs out of memory at the back, and at the front it would run for years. So does the slow
+  rate's note, if the plan without that rate is so large.
 
 Only tested:
 
@@ -256,6 +260,7 @@ Only tested:
   risk, and then adds most. So at the front, the number of spare items is only tested. Small spirals
   are compared with a model that tries every refill, and spirals of 10 to 30 with one that searches
   place by place.
+- That of the fresh items that go in, the older ones end up nearer the front.
 - What `rates.effects` returns, and so the two notes on the rates. It's compared with planning the
   whole spiral again without each rate.
 - Reading the file, giving each spiral's part of it to the planner, and wording the sheet. That
