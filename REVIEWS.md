@@ -47,3 +47,59 @@ Today is 2027-01-06, the next visit is 2027-01-13, and the capacity is 12.
    sections that a driver can't tell apart. So do "A1" and "A1" followed by U+2800, a blank.
 5. **An absurd spiral crashes, and isn't refused.** Back, with a capacity and stock of 10^13 and
    `daily_sales` of 10^12, exits with 102 and "ran out of memory". No real machine comes near that.
+
+## 2027-01-06, at 7d28a42 (a second look, where the first didn't)
+
+**No bug found.**
+
+### What was tried
+- The command as it was before the rates, and before `min_items`: 10,000 random spirals for each,
+  and the same sheets as today's.
+- 10,000 more, with capacities up to 150 and visits 1 to 90 days apart. No plan changed when the
+  dates moved across a year's end, a leap day, 1970, 2038 or 2100, when lots were split and
+  shuffled, when expired stock was added, when costs were scaled up, or when spirals were reordered.
+  Both notes on the rates matched runs without that rate.
+- About 100 more odd files: mistakes inside `costs` and `fresh`, other ways to write dates and
+  numbers, Unicode names, very long names and very deep nesting.
+- Input and output that stall for two minutes, a named pipe, signals while reading, planning and
+  writing, and odd arguments. No partial sheet came with exit code 0.
+- The library, from a new project: spirals that share stock, and an older caller. One whose pattern
+  lists a `Spiral`'s fields with no `..` stopped compiling at `min_items`, with a clear message.
+- Years of weekly visits with random sales, where the first review had only steady ones.
+
+### For the owner to decide
+These too follow from README.md or NOTES.md, and the worst is first. Unless a case says otherwise,
+today is 2027-01-06, the next visit is 2027-01-13, and the capacity is 12.
+
+1. **With no `slow_sales`, ordinary luck sells expired items, and the sheet doesn't warn of it.**
+   The default leaves no margin: an item stays if it's due to sell on its very last day. These are
+   200 simulated years of weekly visits to a back-loaded spiral, with stock that lasts 10 days.
+   `daily_sales` is 1, and sales are random (Poisson) with just that mean.
+
+   | `slow_sales` | Sold past their date | Weeks with an expired item inside | Pulled, of those added |
+   |-|-|-|-|
+   | Not given | 6% | 28% | 13% |
+   | 0.5 | 0.6% | 4% | 25% |
+   | 0 | None | None | 32% |
+
+   With stock that lasts 5 days and no slow rate, 12% were sold past their date. A site that shuts
+   at weekends also breaks any slow rate above 0: on Friday 2027-01-08, with `daily_sales` 1 and
+   `slow_sales` 0.5, an item dated that Sunday is kept. Should the sheet say which items are safe
+   only if they sell in time?
+2. **Sharing stock as README.md advises can starve a later spiral.** Take two empty back-loaded
+   spirals with `daily_sales` 1, and 14 fresh of 2027-01-30. Passing on `leftover` gives the first
+   12 and the second 2, which misses 5 sales. Seven each would miss none. A busy rate limits that,
+   but a minimum brings it back: of 11 items, a spiral with a cover of 4 and `min_items` 10 took 10,
+   and the next missed 6 sales.
+3. **At the front, with no busy rate, spare items can be thrown away every week.** `daily_sales` is
+   1 and exact, stock lasts 10 days, and there's no minimum. In a year, 153 of 520 were pulled. With
+   `busy_sales` 1, or at the back, none was. No sale was missed in any of the three. README.md warns
+   of "a pull or a sale", which doesn't suggest 29% of the stock.
+4. **Part of a sale counts as none, so a spiral can be empty with no note.** One a week, written as
+   `daily_sales` 0.142857, comes to no sale in 7 days. An empty spiral with 12 fresh of 2027-01-13
+   gets "Nothing to pull or add" and no note, while 0.142858 adds one. At 0.333333, a front item of
+   2027-01-09 is pulled. With daily visits, an empty spiral that sells 0.9 a day gets no note.
+5. **A pulled item is never put back in front, though that would save it.** Front, `daily_sales` 1,
+   items 2027-01-07, 2027-01-08 and 2027-01-09, and 12 fresh of 2027-02-05. The plan pulls all three
+   and adds 12. Given those three as fresh stock, it loads them last, in front of 9 new ones, and
+   all are safe. The driver already has them in hand. May a plan reload them?
