@@ -129,6 +129,16 @@ fn check_summary(world: World, done: Outcome, lines: [Str]) {
   missed = world.play(done.contents) else panic("an item expired in the spiral")
   at_risk = world.at_risk(done.contents)
   var notes = List<Text>()
+
+  // The first note counts each item that would expire in a spiral where nothing sells.
+  idle = World { ..world, sales_in_a_million_days: 0 }
+  spoiled = done.contents.count(expires => idle.play([expires]) is none)
+  if spoiled > 0 {
+    notes.push(
+      "  Note: {spoiled.with_noun("item")} must sell in time, or will expire before the next visit."
+    )
+  }
+
   if missed > 0 {
     notes.push("  Note: expected to run empty, and miss {missed.with_noun("sale")}.")
   }
