@@ -29,6 +29,8 @@
 10. Giving `min_items` never leaves a spiral with fewer items, never tops it up past that number,
     and never changes which items are pulled. A top-up gets as near as rules 1 to 6 allow.
 11. The note on the minimum is printed just when the spiral is left below it.
+12. If a spiral has no "must sell in time" note, nothing in it expires before the next visit, even
+    if nothing sells.
 
 ## Other rules that a user would notice
 - The driver may pull from the middle of a spiral. The other items close up, and keep their order.

@@ -22,17 +22,24 @@ read the file or an option is wrong, and with 3 if it can't write the plan. The 
       Add 7 at the front: 5 x 2027-01-27, then 2 x 2027-01-10.
       Found 3, pull 2, keep 1, add 7. That leaves 8 of 8.
       Front to back: 2 x 2027-01-10, 5 x 2027-01-27, 1 x 2027-01-14.
+      Note: 2 items must sell in time, or will expire before the next visit.
 
     A2 Egg sandwich
       Pull item 2, dated 2027-01-07: won't sell in time.
       Add 4 at the back: 4 x 2027-01-11.
       Found 4, pull 1, keep 3, add 4. That leaves 7 of 10.
       Front to back: 2 x 2027-01-08, 1 x 2027-01-09, 4 x 2027-01-11.
+      Note: 7 items must sell in time, or will expire before the next visit.
       Note: expected to run empty, and miss 3 sales.
 
     In all, pull 3 and add 11.
 
 An "Add" line gives the fresh items in the order that the driver puts them in.
+
+A spiral's first note counts the items, kept or added, that are dated before the day of the next
+visit. They **must sell in time**, so if sales fall behind, one can be sold past its date. With no
+such note, nothing in the spiral expires before the next visit, even if nothing sells. A lower
+`slow_sales` leaves more of a margin, and at 0 no item has to sell in time.
 
 The file is JSON, with the dates `today` and `next_visit`, and a list of `spirals`. Each has:
 
@@ -79,14 +86,15 @@ On 2027-01-06, its plan is:
       Add 8 at the back: 1 x 2027-01-12, then 7 x 2027-01-20.
       Found 3, pull 1, keep 2, add 8. That leaves 10 of 12.
       Front to back: 1 x 2027-01-09, 1 x 2027-01-15, 1 x 2027-01-12, 7 x 2027-01-20.
+      Note: 2 items must sell in time, or will expire before the next visit.
       Note: with no allowance for slow sales, the plan would pull 0 and add 7.
       Note: don't top it up, since busy sales would take only 10.
 
 A slow week sells only one milk by the 9th, so the second is pulled. It sells three by the 12th, so
 only one of that date goes in. A busy week sells 9.1, so the cover is 10, and two places stay empty.
 
-The first note shows the plan without `slow_sales`, and is printed only if a count differs. The
-second gives the cover, and is printed only if the spiral would get more without `busy_sales`.
+The second note shows the plan without `slow_sales`, and is printed only if a count differs. The
+third gives the cover, and is printed only if the spiral would get more without `busy_sales`.
 
 ## Keeping a spiral looking stocked
 
@@ -205,7 +213,8 @@ A `Reason` says why an item isn't safe at the slow rate. If the item would have 
 refill at `daily_sales`, its finding and its pull also have `only_if_slow`, which the sheet gives as
 the reason. `rates.effects` takes the same arguments as `refill.plan`, and returns what the sheet's
 two notes on the rates say. A plan's `shortfall` is how many items it leaves the spiral below its
-`min_items`, or 0.
+`min_items`, or 0. Its `must_sell_count()` is how many of the items that it leaves are dated before
+the day of the next visit.
 
 The time to plan a front-loaded spiral grows with the square of its size. One of 30 items takes
 well under a millisecond, and one of 10,000 takes about 3 seconds. With both rates, the sheet takes
@@ -226,6 +235,7 @@ Proved, for a spiral of any size, and with any rates, costs and minimum:
 
 - **Nothing expires in the spiral,** up to and including the day of the next visit. Sales may come
   unevenly, so long as each day's running total is at least the slow rate's.
+- **If `must_sell_count()` is 0, nothing expires** in that time, even if nothing sells.
 - **It's never overfilled.** A plan that adds anything also stays within the cover, or within
   `min_items` if that's more.
 - **Every item is accounted for.** An old one is either pulled, or kept in its order. A fresh one is
@@ -246,7 +256,8 @@ Proved, for a spiral of any size, and with any rates, costs and minimum:
   more than `min_items`.
 - **A top-up stops short only if** no choice of fresh stock would suit one more place, or one more
   in front would make an old item unsafe.
-- **The counts are right:** missed sales, items at risk, and the `shortfall`.
+- **The counts are right:** missed sales, items at risk, items that must sell in time, and the
+  `shortfall`.
 - **The driver's steps lead to the plan.** Making the pulls that `driver.steps_for` lists, and then
   loading its batches in order, leaves just the plan's contents. No item is named twice.
 - **`Forecast.outlook` never counts on an expired item,** or on a sale where there are none.

@@ -105,6 +105,25 @@ pub fn Plan.at_risk_count(self) -> Size {
   count
 }
 
+// Returns how many items, kept or added, are dated before the day of the next visit. Each is safe
+// only if it sells in time.
+pub fn Plan.must_sell_count(self) -> Size {
+  spec visit = @forecast.visit
+  claim if @contents() returns contents {
+    result == contents.count(expires => expires.day_number() < visit.next.day_number())
+  }
+
+  // The harm: with nothing to warn of, no item is past its date on any morning up to the next
+  // visit, even if none is sold.
+  claim if result == 0 and @contents() returns contents {
+    every day in visit.today.day_number()..=visit.next.day_number() {
+      every expires in contents { expires.day_number() >= day }
+    }
+  }
+
+  @contents().count(expires => expires < @forecast.visit.next)
+}
+
 // Says that a refill can't be topped up. Either no choice of stock would fill one more place with
 // an item that sells safely, or one more in front would push out an old item.
 pub spec fn has_no_room_for_more(

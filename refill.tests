@@ -145,6 +145,12 @@ test "the shortfall is how many items the spiral is left below its minimum" {
   expect plan(spiral, [lot(2, expires: 120)], busy_weekly(0.1, 0.2)).shortfall == shortfall
 }
 
+test "an item must sell in time if it's left in the spiral, and dated before the next visit" {
+  spiral = Spiral { capacity: 12, load_end: each(End.all), items: [-1, 6, 7].map(day) }
+  result = plan(spiral, [lot(2, expires: 6), lot(9, expires: 0), lot(1, expires: 7)], weekly(1))
+  expect (result.contents().size, result.must_sell_count()) == (5, 3)
+}
+
 test "a caller can't ask for a minimum above the capacity" {
   sim.allow_panics(1)
   min_items = each(2, 1 << 56)

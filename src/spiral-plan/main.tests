@@ -13,12 +13,14 @@ const lobby_sheet = """
     Add 7 at the front: 5 x 2027-01-27, then 2 x 2027-01-10.
     Found 3, pull 2, keep 1, add 7. That leaves 8 of 8.
     Front to back: 2 x 2027-01-10, 5 x 2027-01-27, 1 x 2027-01-14.
+    Note: 2 items must sell in time, or will expire before the next visit.
 
   A2 Egg sandwich
     Pull item 2, dated 2027-01-07: won't sell in time.
     Add 4 at the back: 4 x 2027-01-11.
     Found 4, pull 1, keep 3, add 4. That leaves 7 of 10.
     Front to back: 2 x 2027-01-08, 1 x 2027-01-09, 4 x 2027-01-11.
+    Note: 7 items must sell in time, or will expire before the next visit.
     Note: expected to run empty, and miss 3 sales.
 
   In all, pull 3 and add 11.

@@ -122,6 +122,7 @@ test "a top-up stops before it would push out an old item" with scenarios {
     "Add 2 at the front: 2 x 2027-03-07.",
     "Found 1, pull 0, keep 1, add 2. That leaves 3 of 12.",
     "Front to back: 2 x 2027-03-07, 1 x 2027-01-12.",
+    "Note: 1 item must sell in time, or will expire before the next visit.",
     "Note: left 3 below its minimum of 6.",
   ]
 }

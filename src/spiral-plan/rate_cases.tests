@@ -15,6 +15,7 @@ test "items that would sell only at the daily rate are pulled" with scenarios {
     "Add 8 at the back: 8 x 2027-01-16.",
     "Found 4, pull 2, keep 2, add 8. That leaves 10 of 10.",
     "Front to back: 1 x 2027-01-08, 1 x 2027-01-10, 8 x 2027-01-16.",
+    "Note: 2 items must sell in time, or will expire before the next visit.",
     "Note: with no allowance for slow sales, the plan would pull 0 and add 6.",
   ]
 }
@@ -34,6 +35,7 @@ test "the other reasons go by the slow rate" with scenarios {
     "Add 2 at the front: 2 x 2027-01-27.",
     "Found 5, pull 3, keep 2, add 2. That leaves 4 of 6.",
     "Front to back: 2 x 2027-01-27, 1 x 2027-01-12, 1 x 2027-01-20.",
+    "Note: 1 item must sell in time, or will expire before the next visit.",
     "Note: expected to run empty, and miss 3 sales.",
     "Note: with no allowance for slow sales, the plan would pull 3 and add 3.",
   ]
@@ -50,6 +52,7 @@ test "short-dated stock goes only as deep as slow sales reach" with scenarios {
     "Add 6 at the back: 4 x 2027-01-11, then 2 x 2027-01-13.",
     "Found 0, pull 0, keep 0, add 6. That leaves 6 of 10.",
     "Front to back: 4 x 2027-01-11, 2 x 2027-01-13.",
+    "Note: 4 items must sell in time, or will expire before the next visit.",
     "Note: expected to run empty, and miss 4 sales.",
     "Note: with no allowance for slow sales, the plan would pull 0 and add 9.",
   ]
@@ -113,6 +116,7 @@ test "the slow rate's note comes before the busy rate's" with scenarios {
     "Add 8 at the back: 1 x 2027-01-12, then 7 x 2027-01-20.",
     "Found 3, pull 1, keep 2, add 8. That leaves 10 of 12.",
     "Front to back: 1 x 2027-01-09, 1 x 2027-01-15, 1 x 2027-01-12, 7 x 2027-01-20.",
+    "Note: 2 items must sell in time, or will expire before the next visit.",
     "Note: with no allowance for slow sales, the plan would pull 0 and add 7.",
     "Note: don't top it up, since busy sales would take only 10.",
   ]

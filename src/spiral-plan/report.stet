@@ -58,6 +58,13 @@ fn outcome(slot: Slot, plan: Plan) -> List<Text> {
     lines.push("Front to back: {driver.batches(contents).map(describe).join(", ")}.")
   }
 
+  must_sell = plan.must_sell_count()
+  if must_sell > 0 {
+    lines.push(
+      "Note: {must_sell.with_noun("item")} must sell in time, or will expire before the next visit."
+    )
+  }
+
   missed = plan.missed_sales()
   if missed > 0 {
     sales = if missed == 1 { "sale" } else { "sales" }
