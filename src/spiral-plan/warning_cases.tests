@@ -33,3 +33,60 @@ test "so do added ones, but not one that's dated the day of the next visit" with
     "Note: with no allowance for slow sales, the plan would pull 0 and add 3.",
   ]
 }
+
+test "a shortfall blames an old item first, with fresh stock or with none" with scenarios {
+  fresh = each(`[{"expires": "2027-03-01", "count": 20}]`, "[]")
+  spiral = """
+    "capacity": 12, "load_end": "front", "daily_sales": 0.2, "min_items": 8,
+    "items": ["2027-01-12"], "fresh": {fresh}
+    """
+
+  expect lines_for(spiral) == [
+    "Nothing to pull or add.",
+    "Found 1, pull 0, keep 1, add 0. That leaves 1 of 12.",
+    "Front to back: 1 x 2027-01-12.",
+    "Note: 1 item must sell in time, or will expire before the next visit.",
+    "Note: left 7 below its minimum of 8, since one more in front could make an old item expire.",
+  ]
+}
+
+test "a shortfall says when the stock that's left wouldn't sell" with scenarios {
+  spiral = """
+    "capacity": 12, "load_end": "back", "daily_sales": 0.1, "min_items": 6,
+    "items": [],
+    "fresh": [\{"expires": "2027-01-30", "count": 12}]
+    """
+
+  expect lines_for(spiral) == [
+    "Add 2 at the back: 2 x 2027-01-30.",
+    "Found 0, pull 0, keep 0, add 2. That leaves 2 of 12.",
+    "Front to back: 2 x 2027-01-30.",
+    "Note: left 4 below its minimum of 6,"
+      + " since the fresh stock that's left wouldn't safely sell in time.",
+  ]
+}
+
+test "the stock has run out if all that's left is a lot of none" with scenarios {
+  spiral = """
+    "capacity": 12, "load_end": "front", "daily_sales": 0.1, "min_items": 6,
+    "items": ["2027-03-01"],
+    "fresh": [\{"expires": "2027-05-06", "count": 4}, \{"expires": "2027-06-05", "count": 0}]
+    """
+
+  expect lines_for(spiral) == [
+    "Add 4 at the front: 4 x 2027-05-06.",
+    "Found 1, pull 0, keep 1, add 4. That leaves 5 of 12.",
+    "Front to back: 4 x 2027-05-06, 1 x 2027-03-01.",
+    "Note: left 1 below its minimum of 6, since the fresh stock ran out.",
+  ]
+}
+
+test "it has also run out if none was given" with scenarios {
+  spiral = `"capacity": 12, "load_end": "back", "daily_sales": 1, "min_items": 1, "items": []`
+  expect lines_for(spiral) == [
+    "Nothing to pull or add.",
+    "Found 0, pull 0, keep 0, add 0. That leaves 0 of 12.",
+    "Note: expected to run empty, and miss 7 sales.",
+    "Note: left 1 below its minimum of 1, since the fresh stock ran out.",
+  ]
+}
