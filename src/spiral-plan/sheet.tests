@@ -115,6 +115,20 @@ fn follow(world: World, instructions: [Str]) -> Outcome {
   done
 }
 
+// The first reason that's true of a shortfall. The fresh items are played as ones that can't
+// expire, so that only a kept item can be blamed.
+fn true_shortfall_reason(world: World, done: Outcome) -> Str {
+  if world.load_end == :front {
+    pushed_back = List.filled(done.added + 1, world.next_visit) + done.contents[done.added..]
+    if world.slowed().play(pushed_back) is none {
+      return "one more in front could make an old item expire"
+    }
+  }
+
+  if world.stock.sum(carton => carton.count) == done.added { return "the fresh stock ran out" }
+  "the fresh stock that's left wouldn't safely sell in time"
+}
+
 // Expects the lines below the instructions to describe the spiral that the driver now sees.
 fn check_summary(world: World, done: Outcome, lines: [Str]) {
   found = world.items.size
@@ -163,7 +177,8 @@ fn check_summary(world: World, done: Outcome, lines: [Str]) {
 
   lacking = world.min_items - done.contents.size
   if lacking > 0 {
-    notes.push("  Note: left {lacking} below its minimum of {world.min_items}.")
+    reason = true_shortfall_reason(world, done)
+    notes.push("  Note: left {lacking} below its minimum of {world.min_items}, since {reason}.")
   }
 
   expect lines[1 + listed.size..].join("\n") == notes.join("\n")
