@@ -1,13 +1,10 @@
 # Notes
 
 ## Open questions about the spec
-- **May a top-up to `min_items` push out an old item?** At the front, it could. The ticket doesn't
-  name rule 6, so we keep it: the top-up stops short of that, even if a pull costs nothing, and the
-  sheet says how many the spiral lacks.
-- **May a top-up use a fresh item that lasts until the next visit, but isn't expected to sell?** The
-  ticket lets the count of such items rise, and its case is of old ones that are pushed back. It
-  doesn't name rule 5, so we keep it. A very slow seller can then stay below its minimum while the
-  driver still has stock.
+- **Should a shortfall's note also warn of a fresh item that's in the way?** Its first reason goes by
+  kept items alone, as the owner worded it. So a front-loaded spiral can read "the fresh stock ran
+  out" when one more in front would make an item that was just added expire. It then has the "must
+  sell in time" note, and we print nothing more.
 
 ## Rules that must always hold
 1. However unevenly sales come, nothing expires in a spiral before the next visit, so long as each
@@ -27,8 +24,11 @@
 9. A spiral whose usual plan already reaches `min_items` gets exactly that plan. The usual plan is
    the one with no minimum.
 10. Giving `min_items` never leaves a spiral with fewer items, never tops it up past that number,
-    and never changes which items are pulled. A top-up gets as near as rules 1 to 6 allow.
-11. The note on the minimum is printed just when the spiral is left below it.
+    and never changes which items are pulled. A top-up gets as near as rules 1 to 6 allow. So it
+    never pushes out an old item, even if a pull costs nothing, and never adds an item that isn't
+    expected to sell by its date.
+11. The note on the minimum is printed just when the spiral is left below it. Its reason is
+    the first that's true.
 12. If a spiral has no "must sell in time" note, nothing in it expires before the next visit, even
     if nothing sells.
 

@@ -105,12 +105,17 @@ more of its fresh stock, oldest first, to that number and no further. The extra 
 same "Add" line, and in every total.
 
 A top-up may go above the cover. At the front, it may also push old items so far back that they'll
-last until the next visit but may not sell. It stops short of the minimum if:
+last until the next visit but may not sell. If it stops short of the minimum, the spiral's last note
+gives the first of these reasons that's true:
 
-- the fresh stock runs out;
-- no fresh item that's left is both safe in the next place and expected to sell there by its date;
-  or
-- at the front, one more would make an old item unsafe. Nothing is pulled to make way for a top-up.
+- *One more in front could make an old item expire.* The spiral is loaded at the front, and a kept
+  item wouldn't be safe one place further back. Nothing is pulled to make way for a top-up.
+- *The fresh stock ran out.* No fresh item is left over, or none was given.
+- *The fresh stock that's left wouldn't safely sell in time.* None of it is both safe in the next
+  place and expected to sell there by its date.
+
+The first reason goes by kept items alone. So whatever the reason, an extra item in front could
+still make a fresh one expire, if the spiral has a "must sell in time" note.
 
 At the front, a minimum above the cover can waste a lot, since each visit's top-up goes ahead of the
 last one's spare items. In a simulated year of steady sales, about a fifth of the stock was pulled.
@@ -122,13 +127,13 @@ In examples/minimum.json, the cover is 2, and the driver has only four fresh ite
     "items": ["2027-03-01"],
     "fresh": [{"expires": "2027-05-06", "count": 4}]
 
-All four go in, and the spiral's last note says how many it still lacks:
+All four go in, and the spiral's last note says how many it still lacks, and why:
 
     C1 Mints
       Add 4 at the back: 4 x 2027-05-06.
       Found 1, pull 0, keep 1, add 4. That leaves 5 of 12.
       Front to back: 1 x 2027-03-01, 4 x 2027-05-06.
-      Note: left 1 below its minimum of 6.
+      Note: left 1 below its minimum of 6, since the fresh stock ran out.
 
 The notes on the rates compare plans that have the same `min_items`. So "don't top it up" means to
 add no more than the sheet says, even where that's already above the cover.
@@ -213,8 +218,8 @@ A `Reason` says why an item isn't safe at the slow rate. If the item would have 
 refill at `daily_sales`, its finding and its pull also have `only_if_slow`, which the sheet gives as
 the reason. `rates.effects` takes the same arguments as `refill.plan`, and returns what the sheet's
 two notes on the rates say. A plan's `shortfall` is how many items it leaves the spiral below its
-`min_items`, or 0. Its `must_sell_count()` is how many of the items that it leaves are dated before
-the day of the next visit.
+`min_items`, or 0, and `shortfall_reason()` says why, or is none. Its `must_sell_count()` is how many
+of the items that it leaves are dated before the day of the next visit.
 
 The time to plan a front-loaded spiral grows with the square of its size. One of 30 items takes
 well under a millisecond, and one of 10,000 takes about 3 seconds. With both rates, the sheet takes

@@ -171,6 +171,28 @@ internal fn room_in_front(findings: [Finding], wanted: Size, forecast: Forecast)
   room
 }
 
+// Says whether every kept item would be safe behind `fresh_ahead` fresh ones.
+internal fn are_kept_safe_behind(
+  findings: [Finding],
+  fresh_ahead: Size,
+  forecast: Forecast,
+) -> Bool {
+  claim result == keeps_only_safe(findings, fresh_ahead, forecast)
+
+  slow = forecast.slowed()
+  var kept_so_far = 0
+  for at, finding in findings {
+    invariant kept_so_far == count_kept(findings[..at])
+    invariant keeps_only_safe(findings[..at], fresh_ahead, forecast)
+
+    if finding.verdict != :keep { continue }
+    kept_so_far += 1
+    if slow.outlook(fresh_ahead + kept_so_far, finding.expires) == :spoils { return false }
+  }
+
+  true
+}
+
 // No other choice of pulls safely keeps more, behind as many fresh items or behind more.
 pub proof fn no_choice_keeps_more(
   items: [Date],

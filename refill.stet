@@ -7,9 +7,9 @@ import ./cheapest { Counts, Rival }
 import ./driver { after_pulling }
 import ./forecast { Forecast }
 import ./inspection {
-  Finding, blames_slow_sales_truly, count_kept, delay_saves_nothing, gives_true_reasons, inspect,
-  keeps_in_order, keeps_only_safe, kept, more_in_front_keeps_as_many, most_kept,
-  no_choice_keeps_more, pulls_only_unsafe, room_in_front,
+  Finding, are_kept_safe_behind, blames_slow_sales_truly, count_kept, delay_saves_nothing,
+  gives_true_reasons, inspect, keeps_in_order, keeps_only_safe, kept, more_in_front_keeps_as_many,
+  most_kept, no_choice_keeps_more, pulls_only_unsafe, room_in_front,
 }
 import ./rates { keeping_as_many_keeps_the_same, pull_the_same }
 import ./stock {
@@ -122,6 +122,33 @@ pub fn Plan.must_sell_count(self) -> Size {
   }
 
   @contents().count(expires => expires < @forecast.visit.next)
+}
+
+// Why a plan leaves a spiral below its minimum. It gives the first of these that's true.
+pub type ShortfallReason =
+  | old_item_in_the_way  // It's loaded at the front, and a kept item isn't safe one place back.
+  | out_of_stock         // No fresh item is left over, or none was given.
+  | stock_wont_sell      // The fresh stock that's left wouldn't safely sell in time.
+
+// Returns none if the spiral isn't left below its minimum.
+pub fn Plan.shortfall_reason(self) -> ShortfallReason? {
+  spec is_blocked =
+    @load_end == :front and not keeps_only_safe(@findings, @added.size + 1, @forecast)
+
+  claim never panics
+  claim (result is none) == (@shortfall == 0)
+  claim if result is some(reason) {
+    (reason == :old_item_in_the_way) == is_blocked
+      and (reason == :out_of_stock)
+        == (not is_blocked and every lot in @leftover { lot.count == 0 })
+  }
+
+  if @shortfall == 0 { return none }
+  if @load_end == :front and not are_kept_safe_behind(@findings, @added.size + 1, @forecast) {
+    return :old_item_in_the_way
+  }
+
+  if @leftover.any(lot => lot.count > 0) { :stock_wont_sell } else { :out_of_stock }
 }
 
 // Says that a refill can't be topped up. Either no choice of stock would fill one more place with

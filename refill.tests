@@ -145,6 +145,22 @@ test "the shortfall is how many items the spiral is left below its minimum" {
   expect plan(spiral, [lot(2, expires: 120)], busy_weekly(0.1, 0.2)).shortfall == shortfall
 }
 
+test "an old item is in the way only in front, and only if slow sales wouldn't reach it" {
+  spiral = Spiral { ..loaded_in_front(12, [6]), min_items: 12 }
+  stock = [lot(2, expires: 30)]
+  expect plan(spiral, stock, slow_weekly(1, 0.5)).shortfall_reason() == :old_item_in_the_way
+  expect plan(spiral, stock, weekly(1)).shortfall_reason() == :out_of_stock
+
+  at_back = Spiral { ..spiral, load_end: :back }
+  expect plan(at_back, stock, slow_weekly(1, 0.2)).shortfall_reason() == :out_of_stock
+}
+
+test "expired stock hasn't run out, and a plan with no shortfall has no reason" {
+  spiral = Spiral { capacity: 12, load_end: each(End.all), items: [day(60)], min_items: 2 }
+  expect plan(spiral, [lot(5, expires: -1)], weekly(1)).shortfall_reason() == :stock_wont_sell
+  expect plan(spiral, [lot(1, expires: 30)], weekly(1)).shortfall_reason() is none
+}
+
 test "an item must sell in time if it's left in the spiral, and dated before the next visit" {
   spiral = Spiral { capacity: 12, load_end: each(End.all), items: [-1, 6, 7].map(day) }
   result = plan(spiral, [lot(2, expires: 6), lot(9, expires: 0), lot(1, expires: 7)], weekly(1))

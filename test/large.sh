@@ -52,5 +52,6 @@ expect_top_up() {
   grep -qF "$4" sheet || { echo "$1, $2: expected '$4', but got: $(cat sheet)"; exit 1; }
 }
 
-expect_top_up front 4000 2999 'Note: left 1000 below its minimum of 4000.'
+expect_top_up front 4000 2999 \
+  'Note: left 1000 below its minimum of 4000, since the fresh stock ran out.'
 expect_top_up back 1000000 1000000 'In all, pull 0 and add 999999.'

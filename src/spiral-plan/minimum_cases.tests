@@ -59,7 +59,7 @@ test "a top-up gets as near as the stock allows" with scenarios {
     "Add 2 at the back: 2 x 2027-05-06.",
     "Found 2, pull 1, keep 1, add 2. That leaves 3 of 12.",
     "Front to back: 1 x 2027-03-01, 2 x 2027-05-06.",
-    "Note: left 3 below its minimum of 6.",
+    "Note: left 3 below its minimum of 6, since the fresh stock ran out.",
   ]
 }
 
@@ -88,7 +88,7 @@ test "the note on the minimum comes last" with scenarios {
     "Nothing to pull or add.",
     "Found 0, pull 0, keep 0, add 0. That leaves 0 of 8.",
     "Note: expected to run empty, and miss 7 sales.",
-    "Note: left 1 below its minimum of 1.",
+    "Note: left 1 below its minimum of 1, since the fresh stock ran out.",
   ]
 }
 
@@ -123,7 +123,7 @@ test "a top-up stops before it would push out an old item" with scenarios {
     "Found 1, pull 0, keep 1, add 2. That leaves 3 of 12.",
     "Front to back: 2 x 2027-03-07, 1 x 2027-01-12.",
     "Note: 1 item must sell in time, or will expire before the next visit.",
-    "Note: left 3 below its minimum of 6.",
+    "Note: left 3 below its minimum of 6, since one more in front could make an old item expire.",
   ]
 }
 
@@ -139,5 +139,5 @@ test "the minimum may be 0, or the whole capacity" with scenarios {
   usual = lines_for(empty_spiral)
   expect lines_for(empty_spiral + `, "min_items": 0`) == usual
   expect lines_for(empty_spiral + `, "min_items": 12`)
-    == usual + ["Note: left 12 below its minimum of 12."]
+    == usual + ["Note: left 12 below its minimum of 12, since the fresh stock ran out."]
 }

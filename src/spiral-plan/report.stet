@@ -1,6 +1,6 @@
 // Words a machine's plan for the driver.
 import printf
-import refill { Plan }
+import refill { Plan, ShortfallReason }
 import refill/driver { Batch }
 import refill/inspection { Reason }
 import refill/rates
@@ -11,6 +11,12 @@ table explain(reason: Reason, only_if_slow: Bool) -> Str {
   _         | true  => "won't sell in time if sales are slow"
   :delayed  | false => "won't sell in time behind the refill"
   :too_slow | false => "won't sell in time"
+}
+
+table explain_shortfall(reason: ShortfallReason) -> Str {
+  :old_item_in_the_way => "one more in front could make an old item expire"
+  :out_of_stock        => "the fresh stock ran out"
+  :stock_wont_sell     => "the fresh stock that's left wouldn't safely sell in time"
 }
 
 // Plans every spiral, and returns the whole sheet.
@@ -99,8 +105,11 @@ fn rate_notes(slot: Slot) -> List<Text> {
 }
 
 fn minimum_note(slot: Slot, plan: Plan) -> List<Text> {
-  if plan.shortfall == 0 { return [] }
-  ["Note: left {plan.shortfall} below its minimum of {slot.spiral.min_items}."]
+  reason = plan.shortfall_reason() else return []
+  [
+    "Note: left {plan.shortfall} below its minimum of {slot.spiral.min_items},"
+      + " since {explain_shortfall(reason)}.",
+  ]
 }
 
 fn describe(batch: Batch) -> Text { "{batch.count} x {batch.expires}" }
