@@ -261,6 +261,9 @@ Proved, for a spiral of any size, and with any rates, costs and minimum:
   more than `min_items`.
 - **A top-up stops short only if** no choice of fresh stock would suit one more place, or one more
   in front would make an old item unsafe.
+- **A shortfall's reason is the first that's true.** The stock is said to have run out only if all
+  of it went in. It's said not to sell only if some is left, and no choice of it would suit one more
+  place.
 - **The counts are right:** missed sales, items at risk, items that must sell in time, and the
   `shortfall`.
 - **The driver's steps lead to the plan.** Making the pulls that `driver.steps_for` lists, and then

@@ -477,6 +477,40 @@ pub proof fn a_minimum_only_tops_up(
   }
 }
 
+// A shortfall's reason is true of what the driver brought. The stock is said to have run out only
+// if all of it went in, and is blamed only if there's some left, and no choice of it would sell
+// more.
+pub proof fn a_shortfall_blames_the_stock_truly(
+  spiral: Spiral,
+  stock: [Lot],
+  forecast: Forecast,
+  costs: Costs,
+) {
+  claim if plan(spiral, stock, forecast, costs) returns ours
+      and ours.shortfall_reason() == :out_of_stock {
+    every date: Date {
+      ours.added.count(each => each == date) == count_dated(stock, date)
+    }
+  }
+
+  claim if plan(spiral, stock, forecast, costs) returns ours
+      and ours.contents() returns _
+      and ours.shortfall_reason() == :stock_wont_sell {
+    ahead = if spiral.load_end == :front { 0 } else { count_kept(ours.findings) }
+    sells_at_most(stock, ahead, ours.added.size, forecast) and any lot in ours.leftover {
+      ours.added.count(each => each == lot.expires) < count_dated(stock, lot.expires)
+    }
+  }
+
+  if plan(spiral, stock, forecast, costs) returns ours {
+    added = ours.added.size
+    size = spiral.items.size
+    if spiral.load_end == :front {
+      more_in_front_keeps_as_many(ours.findings, spiral.items, added, added + 1, size, forecast)
+    }
+  }
+}
+
 // The harm that a plan must rule out, stated day by day and without the planner's rule: an item
 // that's still in the spiral on any morning up to the next visit isn't past its date.
 pub proof fn nothing_expires_in_the_spiral(
