@@ -1,5 +1,5 @@
 // Plays many visits to one spiral, since a plan can't see what it will cost the next one.
-import refill { End }
+import random
 import refill/rates { Totals }
 import ./worlds { Carton, World, day_number, million }
 
@@ -39,4 +39,31 @@ test "README.md gives the size of a year's waste at the front" {
   totals = play_52_visits(milk())
   expect totals == Totals { pulled: 153, added: 520 }
   expect readme.contains("{totals.pulled} of {totals.added}")
+}
+
+test "that waste goes away with a busy rate of 1, or at the back" {
+  world = each(World { ..milk(), busy_rate: million }, World { ..milk(), load_end: :back })
+  totals = play_52_visits(world)
+  expect totals.pulled == 0 and totals.added >= 52 * 7
+}
+
+test "both ways round it waste nothing, for any steady whole number of sales a day" (seed: u64) {
+  var rng = random.new(seed)
+  rate = rng.between(1, 4) * million
+  world = World {
+    ..milk(),
+    capacity: rng.between(1, 30),
+    stock: [Carton { expires: rng.between(1, 40), count: rng.between(1, 30) }],
+    sales_in_a_million_days: rate,
+    next_visit: rng.between(1, 14),
+  }
+
+  for way_round in [World { ..world, busy_rate: rate }, World { ..world, load_end: :back }] {
+    totals = play_52_visits(way_round)
+    expect totals.pulled == 0 and totals.added >= 52
+  }
+}
+
+test "a busy rate that still covers the spare items doesn't help" {
+  expect play_52_visits(World { ..milk(), busy_rate: 1_300_000 }) == play_52_visits(milk())
 }
