@@ -138,6 +138,24 @@ All four go in, and the spiral's last note says how many it still lacks, and why
 The notes on the rates compare plans that have the same `min_items`. So "don't top it up" means to
 add no more than the sheet says, even where that's already above the cover.
 
+## Loading at the front can waste a lot
+
+A plan can't know the next visit's stock. So at the front, it may add spare items that the next
+refill pushes back, until they can't sell in time and are pulled. That can happen at every visit,
+even with no minimum, and with sales exactly as expected.
+
+Take a spiral of 12 that sells exactly one a day, with stock that lasts 10 days, and no busy rate or
+minimum. In 52 weekly visits at the front, **153 of 520 items were pulled, which is 29%.** There are
+two ways round it, and with either, none was pulled:
+
+- **Give a `busy_sales` as low as `daily_sales`,** which is 1 here, so that no spare items go in. A
+  higher one helps less or not at all: at 1.3, just as many were pulled. A `min_items` above the
+  cover brings the spare items back.
+- **Load at the back,** where a refill delays nothing.
+
+A plan never reloads a pulled item. So a driver who takes the old items out, and puts them back in
+front of the fresh ones, should give `load_end` as `"back"`.
+
 ## How it decides
 
 - An item is good through its date. Sales are counted from the day after the visit, in whole items.
@@ -154,8 +172,7 @@ add no more than the sheet says, even where that's already above the cover.
 - Beyond the expected sales, it adds spare items as long as they put no item at risk of not selling,
   up to the cover if there's a busy rate. Only then does it top up to `min_items`.
 - It plans one visit at a time. At the front, a spare item that's loaded now may be in the way of a
-  later refill, and cost a pull or a sale then. A busy rate limits that, unless `min_items` asks for
-  more than the cover.
+  later refill, and cost a pull or a sale then. The section above says how much that can waste.
 
 ## The library
 
@@ -286,6 +303,8 @@ Only tested:
   includes printing the note on the minimum just when there's a shortfall. On generated machines, a
   test follows the command's printed sheet line by line. It must end with the plan's contents, and
   find every reason, count and note to be true.
+- The waste in 52 visits at the front with no minimum, and that both ways round it pull nothing if
+  sales are a steady whole number a day. With a rate such as 0.5, either may still pull some.
 - Refusing names that read the same, the messages for a mistake in the file, and the exit codes.
 - That another project can add the library, and run the example above.
 
