@@ -90,3 +90,23 @@ test "it has also run out if none was given" with scenarios {
     "Note: left 1 below its minimum of 1, since the fresh stock ran out.",
   ]
 }
+
+fn empty_spiral_selling(daily_sales: Str) -> Text {
+  """
+    "capacity": 12, "load_end": "back", "daily_sales": {daily_sales},
+    "items": [],
+    "fresh": [\{"expires": "2027-01-13", "count": 12}]
+    """
+}
+
+test "a spiral that's left empty has a note, though no whole sale is expected" with scenarios {
+  expect lines_for(empty_spiral_selling(each("0.142857", "0"))) == [
+    "Nothing to pull or add.",
+    "Found 0, pull 0, keep 0, add 0. That leaves 0 of 12.",
+    "Note: left empty, so any sale will be missed.",
+  ]
+}
+
+test "one a week is written 0.142858" with scenarios {
+  expect lines_for(empty_spiral_selling("0.142858"))[0] == "Add 1 at the back: 1 x 2027-01-13."
+}
