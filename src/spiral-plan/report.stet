@@ -53,6 +53,13 @@ fn instructions(plan: Plan) -> List<Text> {
 }
 
 fn outcome(slot: Slot, plan: Plan) -> List<Text> {
+  // A spiral that's left empty always has a note that says so.
+  claim if plan.contents().is_empty() {
+    any line in result {
+      line.starts_with("Note: left empty") or line.starts_with("Note: expected to run empty")
+    }
+  }
+
   contents = plan.contents()
   kept = inspection.kept(plan.findings).size
   var lines: List<Text> = [

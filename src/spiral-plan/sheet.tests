@@ -153,6 +153,10 @@ fn check_summary(world: World, done: Outcome, lines: [Str]) {
     )
   }
 
+  if missed == 0 and done.contents.is_empty() {
+    notes.push("  Note: left empty, so any sale will be missed.")
+  }
+
   if missed > 0 {
     notes.push("  Note: expected to run empty, and miss {missed.with_noun("sale")}.")
   }
@@ -210,7 +214,16 @@ test "following the printed sheet leaves the planned contents" (seed: u64) with 
   for _ in 0..rng.between(0, 12) {
     plain = full_size_world(edit rng, next_visit)
     rated = with_rates(edit rng, plain)
+
+    // This one sells up to two between visits, and is often left empty.
+    quiet = World {
+      ..plain,
+      items: plain.items.first_items(rng.between(0, 2)),
+      sales_in_a_million_days: rng.between(0, 2 * million / next_visit),
+    }
+
     worlds += [plain, rated, with_minimum(edit rng, rated)]
+    worlds.push(with_minimum(edit rng, quiet))
   }
 
   for at, world in worlds { entries.push(entry("S{at}", world)) }
