@@ -31,6 +31,7 @@
     the first that's true.
 12. If a spiral has no "must sell in time" note, nothing in it expires before the next visit, even
     if nothing sells.
+13. A spiral that's left empty always has a note that says it's empty or will run empty.
 
 ## Other rules that a user would notice
 - The driver may pull from the middle of a spiral. The other items close up, and keep their order.

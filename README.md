@@ -159,13 +159,17 @@ front of the fresh ones, should give `load_end` as `"back"`.
 ## How it decides
 
 - An item is good through its date. Sales are counted from the day after the visit, in whole items.
+  **Part of a sale counts as none.** So write one a week as `0.142858`: seven days at `0.142857`
+  come to just under one sale, which counts as no sale at all.
 - An item is safe if it will sell by its date at the slow rate, or will still be good at the next
   visit. An old item stays if it's safe at the place that it has after the refill.
 - A pull gives the first reason that's true: the item has already expired; behind the refill, it
   would have sold at `daily_sales`, but not if sales are slow; it would have stayed with no refill;
   or it just won't sell in time.
 - A fresh item goes in only where it's safe, and is expected to sell by its date at `daily_sales`.
-  The oldest such item goes first. If there's none, the spiral stays short, or even empty.
+  The oldest such item goes first. If there's none, the spiral stays short, or even empty. An
+  empty one has the note "expected to run empty", or if no whole sale is expected, "left empty, so
+  any sale will be missed".
 - At the front, each fresh item may force an old one out. The planner picks the number with the
   lowest cost in pulled items and missed sales. Raise `missed_sale` to keep a spiral fuller, or
   `pulled_item` to waste less. On a tie, the old items stay.

@@ -82,6 +82,8 @@ fn outcome(slot: Slot, plan: Plan) -> List<Text> {
   if missed > 0 {
     sales = if missed == 1 { "sale" } else { "sales" }
     lines.push("Note: expected to run empty, and miss {missed} {sales}.")
+  } else if contents.is_empty() {
+    lines.push("Note: left empty, so any sale will be missed.")
   }
 
   at_risk = plan.at_risk_count()

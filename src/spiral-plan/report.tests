@@ -48,6 +48,7 @@ test "a name can't add lines to the sheet" {
     "A1\u{FFFD}Pull all",
     "  Nothing to pull or add.",
     "  Found 0, pull 0, keep 0, add 0. That leaves 0 of 4.",
+    "  Note: left empty, so any sale will be missed.",
     "",
     "In all, pull 0 and add 0.",
   ]
