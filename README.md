@@ -249,11 +249,11 @@ quick only if its `min_items` is small too.
 
 ## What's proved, and what's tested
 
-The proofs are about one visit's plan, as `refill.plan` returns it, and not about reading the file
-or printing the sheet. They take the file to match the machine. They don't look ahead: an item
-that's expected to sell can still be pulled at a later visit, if that one loads others in front of
-it. Costs, missed sales and items at risk take `daily_sales` to be exact and steady, and count only
-whole sales.
+The proofs are about one visit's plan, as `refill.plan` returns it, and two of its notes. They aren't
+about reading the file or putting the sheet together. They take the file to match the machine. They
+don't look ahead: an item that's expected to sell can still be pulled at a later visit, if that one
+loads others in front of it. Costs, missed sales and items at risk take `daily_sales` to be exact
+and steady, and count only whole sales.
 
 Below, a fresh item *suits* a place if it's safe there, and is expected to sell there by its date.
 
@@ -261,7 +261,9 @@ Proved, for a spiral of any size, and with any rates, costs and minimum:
 
 - **Nothing expires in the spiral,** up to and including the day of the next visit. Sales may come
   unevenly, so long as each day's running total is at least the slow rate's.
-- **If `must_sell_count()` is 0, nothing expires** in that time, even if nothing sells.
+- **With no "must sell in time" note, nothing expires** in that time, even if nothing sells. The
+  same goes for a `must_sell_count()` of 0.
+- **A spiral that's left empty has a note** that it's left empty, or is expected to run empty.
 - **It's never overfilled.** A plan that adds anything also stays within the cover, or within
   `min_items` if that's more.
 - **Every item is accounted for.** An old one is either pulled, or kept in its order. A fresh one is
@@ -304,9 +306,10 @@ Only tested:
 - What `rates.effects` returns, and so the two notes on the rates. It's compared with planning the
   whole spiral again without each rate.
 - Reading the file, giving each spiral's part of it to the planner, and wording the sheet. That
-  includes printing the note on the minimum just when there's a shortfall. On generated machines, a
-  test follows the command's printed sheet line by line. It must end with the plan's contents, and
-  find every reason, count and note to be true.
+  includes the order of the notes, the numbers and reasons in them, that none is printed without
+  cause, and that a shortfall has its note. On generated machines, a test follows the command's
+  printed sheet line by line. It must end with the plan's contents, and find every reason, count and
+  note to be true.
 - The waste in 52 visits at the front with no minimum, and that both ways round it pull nothing if
   sales are a steady whole number a day. With a rate such as 0.5, either may still pull some.
 - Refusing names that read the same, the messages for a mistake in the file, and the exit codes.

@@ -53,6 +53,12 @@ fn instructions(plan: Plan) -> List<Text> {
 }
 
 fn outcome(slot: Slot, plan: Plan) -> List<Text> {
+  // Unless there's a warning, nothing expires before the next visit, even if nothing sells.
+  claim (any line in result { line.contains("must sell in time") })
+    or every expires in plan.contents() {
+      expires.day_number() >= plan.forecast.visit.next.day_number()
+    }
+
   // A spiral that's left empty always has a note that says so.
   claim if plan.contents().is_empty() {
     any line in result {
