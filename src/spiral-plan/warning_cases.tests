@@ -1,6 +1,6 @@
 // Worked cases for the sheet's warnings, run through the real main.
 import server/scenarios
-import ./one_spiral { lines_for }
+import ./one_spiral { lines_for, run_with }
 
 test "kept items that are safe only if they sell on time get a warning" with scenarios {
   spiral = """
@@ -109,4 +109,31 @@ test "a spiral that's left empty has a note, though no whole sale is expected" w
 
 test "one a week is written 0.142858" with scenarios {
   expect lines_for(empty_spiral_selling("0.142858"))[0] == "Add 1 at the back: 1 x 2027-01-13."
+}
+
+test "a capacity outside 1 to 10000 is a mistake that names it" with scenarios {
+  capacity = each("10001", "10000000000000", "0", "-1")
+  result =
+    run_with("\"capacity\": {capacity}, " + `"load_end": "back", "daily_sales": 0, "items": []`)
+  expect result.exit_code == 1 and result.stdout == ""
+  expect result.stderr.contains("capacity") and not result.stderr.contains("at least 0")
+}
+
+test "an absurd spiral is refused before it's planned" with scenarios {
+  spiral = """
+    "capacity": 10000000000000, "load_end": "back", "daily_sales": 1000000000000,
+    "items": [],
+    "fresh": [\{"expires": "2027-01-30", "count": 10000000000000}]
+    """
+
+  result = run_with(spiral)
+  expect result.exit_code == 1 and result.stdout == "" and result.stderr.contains("capacity")
+}
+
+test "a capacity of 10000 is planned" with scenarios {
+  expect lines_for(`"capacity": 10000, "load_end": "back", "daily_sales": 0, "items": []`) == [
+    "Nothing to pull or add.",
+    "Found 0, pull 0, keep 0, add 0. That leaves 0 of 10000.",
+    "Note: left empty, so any sale will be missed.",
+  ]
 }
