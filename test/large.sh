@@ -1,5 +1,6 @@
 #!/bin/sh
 # Runs the built program, $PROGRAM, on far more and far deeper spirals than any machine has.
+# tests/large.tests gives the library deeper ones than a file may have.
 set -eu
 
 scratch=$(mktemp -d)
@@ -31,15 +32,15 @@ expect_total() {
 }
 
 expect_total 10000 30 front 'In all, pull 0 and add 150000.'
-expect_total 1 4000 front 'In all, pull 0 and add 2000.'
-expect_total 1 1000000 back 'In all, pull 0 and add 500000.'
+expect_total 1 10000 front 'In all, pull 0 and add 5000.'
+expect_total 1 10000 back 'In all, pull 0 and add 5000.'
 
 # Slow sales reach half of the old items or none, and the cover is far above the capacity.
 expect_total 10000 40 back 'In all, pull 100000 and add 300000.' \
   '"slow_sales": 10, "busy_sales": 40,'
 expect_total 1 2000 front 'In all, pull 1000 and add 2000.' '"slow_sales": 0, "busy_sales": 2000,'
-expect_total 1 1000000 back 'In all, pull 250000 and add 750000.' \
-  '"slow_sales": 250000, "busy_sales": 1000000,'
+expect_total 1 10000 back 'In all, pull 2500 and add 7500.' \
+  '"slow_sales": 2500, "busy_sales": 10000,'
 
 # Plans a spiral whose minimum is its capacity, far above the cover. Takes the end, the capacity,
 # the number of fresh items, and a line of the sheet.
@@ -54,4 +55,4 @@ expect_top_up() {
 
 expect_top_up front 4000 2999 \
   'Note: left 1000 below its minimum of 4000, since the fresh stock ran out.'
-expect_top_up back 1000000 1000000 'In all, pull 0 and add 999999.'
+expect_top_up back 10000 1000000 'In all, pull 0 and add 9999.'
