@@ -36,7 +36,6 @@
 ## Other rules that a user would notice
 - The driver may pull from the middle of a spiral. The other items close up, and keep their order.
 - Each spiral in a file has its own fresh stock.
-- Capacity has no upper limit.
 - A spiral is left empty if no fresh item would safely sell in time, as when `daily_sales` is 0.
 - A rate that isn't wanted is left out of the file. A `null` is a mistake, as for any other field.
 - A pull's reason goes by the whole refill, its top-up included.

@@ -46,7 +46,7 @@ The file is JSON, with the dates `today` and `next_visit`, and a list of `spiral
 | Field | Meaning |
 |-|-|
 | `name` | What the driver calls it. No two may read the same, as `"A1"` and `"a1 "` do. |
-| `capacity` | How many items it holds, at least 1. |
+| `capacity` | How many items it holds, from 1 to 10000. |
 | `min_items` | Optional. How many it should hold when the driver leaves, from 0 (the default) up to `capacity`. |
 | `daily_sales` | Expected sales a day, with up to 6 decimal places. |
 | `slow_sales` | Optional. Sales a day in a slow week, from 0 up to `daily_sales`, in the same form. |
@@ -242,10 +242,10 @@ two notes on the rates say. A plan's `shortfall` is how many items it leaves the
 `min_items`, or 0, and `shortfall_reason()` says why, or is none. Its `must_sell_count()` is how many
 of the items that it leaves are dated before the day of the next visit.
 
-The time to plan a front-loaded spiral grows with the square of its size. One of 30 items takes
-well under a millisecond, and one of 10,000 takes about 3 seconds. With both rates, the sheet takes
-about four times as long, since its notes plan the spiral again. A busy rate keeps a larger spiral
-quick only if its `min_items` is small too.
+The library has no upper limit on capacity. The time to plan a front-loaded spiral grows with the
+square of its size. One of 30 items takes well under a millisecond, and one of 10,000 takes about 3
+seconds. With both rates, the sheet takes about four times as long, since its notes plan the spiral
+again. A busy rate keeps a larger spiral quick only if its `min_items` is small too.
 
 ## What's proved, and what's tested
 
@@ -292,9 +292,9 @@ Proved, for a spiral of any size, and with any rates, costs and minimum:
 - **The driver's steps lead to the plan.** Making the pulls that `driver.steps_for` lists, and then
   loading its batches in order, leaves just the plan's contents. No item is named twice.
 - **`Forecast.outlook` never counts on an expired item,** or on a sale where there are none.
-- **Planning always ends, and doesn't panic,** given enough time and memory. A plan to load billions
-  of items runs out of memory at the back, and at the front it would run for years. So does the slow
-  rate's note, if the plan without that rate is so large.
+- **Planning always ends, and doesn't panic,** given enough time and memory. If a library caller asks
+  for a plan to load billions of items, it runs out of memory at the back, and at the front it would
+  run for years. So does `rates.effects`, if the plan without the slow rate is so large.
 
 Only tested:
 
@@ -318,4 +318,4 @@ Only tested:
 Checked at run time: the ranges of the inputs, that a spiral doesn't start overfilled, that
 `min_items` isn't above the capacity, that the next visit is after today, and that the slow rate
 isn't above `daily_sales` nor the busy rate below it. The command refuses such a file, and a library
-caller gets a panic.
+caller gets a panic. Only the command limits `capacity` to 10000.

@@ -1,7 +1,7 @@
 // Reads a machine's contents from JSON. README.md describes the format.
 import json { Json }
 import printf
-import refill { Capacity, Costs, End, Spiral }
+import refill { Costs, End, Spiral }
 import time { Date }
 import unicode
 import refill/forecast { DailySales, Forecast, Visit }
@@ -30,6 +30,9 @@ fn reading_of(name: Str) -> Text {
   visible = unicode.split_where(printed, unicode.is_default_ignorable).join("")
   unicode.name_key(unicode.words(visible).join(" "))
 }
+
+// The library has no limit, but a plan lists every item, so a far larger one could use up memory.
+type Capacity = Int where 1 <= it <= 10_000
 
 data MachineFile { today: Date, next_visit: Date, spirals: List<SpiralEntry> }
   where today < next_visit, "next_visit must be after today"

@@ -119,7 +119,7 @@ expect complaint("2027-01-13", "2027-01-06") == `next_visit must be after today`
 expect complaint(`"capacity": 2`, `"capacity": 1`)
   == `"spirals[0]": has more items than its capacity`
 
-expect complaint(`"capacity": 2`, `"capacity": 0`) == `"spirals[0].capacity": must be at least 1`
+expect complaint(`"capacity": 2`, `"capacity": 0`) == `"spirals[0].capacity": must be 1 to 10000`
 expect complaint("1.5", "-1") == `"spirals[0].daily_sales": must be at least 0`
 
 expect complaint("1.5", "0.1428571")
