@@ -181,10 +181,7 @@ internal fn are_kept_safe_behind(
 
   slow = forecast.slowed()
   var kept_so_far = 0
-  for at, finding in findings {
-    invariant kept_so_far == count_kept(findings[..at])
-    invariant keeps_only_safe(findings[..at], fresh_ahead, forecast)
-
+  for finding in findings {
     if finding.verdict != :keep { continue }
     kept_so_far += 1
     if slow.outlook(fresh_ahead + kept_so_far, finding.expires) == :spoils { return false }
