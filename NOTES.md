@@ -1,10 +1,10 @@
 # Notes
 
 ## Open questions about the spec
-- **Should a shortfall's note also warn of a fresh item that's in the way?** Its first reason goes by
-  kept items alone, as the owner worded it. So a front-loaded spiral can read "the fresh stock ran
-  out" when one more in front would make an item that was just added expire. It then has the "must
-  sell in time" note, and we print nothing more.
+- **Should a shortfall's note also warn of a fresh item that's in the way?** Its first reason goes
+  by kept items alone, as the owner worded it. So a front-loaded spiral can read "the fresh stock
+  ran out" when one more in front would make an item that was just added expire. It then has the
+  "must sell in time" note, and we print nothing more.
 
 ## Rules that must always hold
 1. However unevenly sales come, nothing expires in a spiral before the next visit, so long as each

@@ -36,10 +36,10 @@ read the file or an option is wrong, and with 3 if it can't write the plan. The 
 
 An "Add" line gives the fresh items in the order that the driver puts them in.
 
-A spiral's first note counts the items, kept or added, that are dated before the day of the next
-visit. They **must sell in time**, so if sales fall behind, one can be sold past its date. With no
-such note, nothing in the spiral expires before the next visit, even if nothing sells. A lower
-`slow_sales` leaves more of a margin, and at 0 no item has to sell in time.
+If a spiral is left with items, kept or added, that are dated before the day of the next visit, its
+first note counts them. They **must sell in time**, so if sales fall behind, one can be sold past
+its date. With no such note, nothing in the spiral expires before the next visit, even if nothing
+sells. A lower `slow_sales` leaves more of a margin, and at 0 no item has to sell in time.
 
 The file is JSON, with the dates `today` and `next_visit`, and a list of `spirals`. Each has:
 
@@ -227,6 +227,7 @@ test "a minimum tops a spiral up, as far as the stock goes" {
   )
 
   expect plan.added.size == 9 and plan.shortfall == 1
+  expect plan.shortfall_reason() == :out_of_stock and plan.must_sell_count() == 0
 }
 ```
 
@@ -239,8 +240,8 @@ A `Reason` says why an item isn't safe at the slow rate. If the item would have 
 refill at `daily_sales`, its finding and its pull also have `only_if_slow`, which the sheet gives as
 the reason. `rates.effects` takes the same arguments as `refill.plan`, and returns what the sheet's
 two notes on the rates say. A plan's `shortfall` is how many items it leaves the spiral below its
-`min_items`, or 0, and `shortfall_reason()` says why, or is none. Its `must_sell_count()` is how many
-of the items that it leaves are dated before the day of the next visit.
+`min_items`, or 0, and `shortfall_reason()` says why, or is none. Its `must_sell_count()` is how
+many of the items that it leaves are dated before the day of the next visit.
 
 The library has no upper limit on capacity. The time to plan a front-loaded spiral grows with the
 square of its size. One of 30 items takes well under a millisecond, and one of 10,000 takes about 3
@@ -249,11 +250,11 @@ again. A busy rate keeps a larger spiral quick only if its `min_items` is small 
 
 ## What's proved, and what's tested
 
-The proofs are about one visit's plan, as `refill.plan` returns it, and two of its notes. They aren't
-about reading the file or putting the sheet together. They take the file to match the machine. They
-don't look ahead: an item that's expected to sell can still be pulled at a later visit, if that one
-loads others in front of it. Costs, missed sales and items at risk take `daily_sales` to be exact
-and steady, and count only whole sales.
+The proofs are about one visit's plan, as `refill.plan` returns it, and two of its notes. They
+aren't about reading the file or putting the sheet together. They take the file to match the
+machine. They don't look ahead: an item that's expected to sell can still be pulled at a later
+visit, if that one loads others in front of it. Costs, missed sales and items at risk take
+`daily_sales` to be exact and steady, and count only whole sales.
 
 Below, a fresh item *suits* a place if it's safe there, and is expected to sell there by its date.
 
@@ -292,9 +293,9 @@ Proved, for a spiral of any size, and with any rates, costs and minimum:
 - **The driver's steps lead to the plan.** Making the pulls that `driver.steps_for` lists, and then
   loading its batches in order, leaves just the plan's contents. No item is named twice.
 - **`Forecast.outlook` never counts on an expired item,** or on a sale where there are none.
-- **Planning always ends, and doesn't panic,** given enough time and memory. If a library caller asks
-  for a plan to load billions of items, it runs out of memory at the back, and at the front it would
-  run for years. So does `rates.effects`, if the plan without the slow rate is so large.
+- **Planning always ends, and doesn't panic,** given enough time and memory. If a library caller
+  asks for a plan to load billions of items, it runs out of memory at the back, and at the front it
+  would run for years. So does `rates.effects`, if the plan without the slow rate is so large.
 
 Only tested:
 
