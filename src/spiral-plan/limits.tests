@@ -1,7 +1,7 @@
 // Runs the real main on numbers of every size.
 import random { Rng }
 import server/scenarios { CommandResult }
-import ./one_spiral { run_with }
+import ./files { run_with }
 
 // Returns 0 or more, at or next to a power of ten.
 fn draw_number(edit rng: Rng, most_zeros: Int) -> Int {

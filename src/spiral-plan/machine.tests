@@ -1,4 +1,5 @@
 import random { Rng }
+import ./files { file_with }
 import /tests/samples { day, lot, slow_weekly, visit_again_in, weekly }
 
 const entry = """
@@ -6,10 +7,6 @@ const entry = """
    "items": ["2027-01-08", "2027-01-07"], "fresh": [\{"expires": "2027-01-16", "count": 3}],
    "costs": \{"pulled_item": 4}}
   """
-
-fn file_with(spirals: Str) -> Text {
-  `{"today": "2027-01-06", "next_visit": "2027-01-13", "spirals": [` + spirals + "]}"
-}
 
 // Returns the message for the sample file, once `part` is replaced.
 fn complaint(part: Str, replacement: Str) -> Text {

@@ -1,6 +1,6 @@
 // Worked cases for a spiral's minimum, run through the real main.
 import server/scenarios
-import ./one_spiral { lines_for, run_with }
+import ./files { empty_spiral, lines_for, run_with }
 
 test "a top-up at the back goes above the cover" with scenarios {
   spiral = """
@@ -127,17 +127,15 @@ test "a top-up stops before it would push out an old item" with scenarios {
   ]
 }
 
-const empty_spiral = `"capacity": 12, "load_end": "back", "items": [], "daily_sales": 1`
-
 test "any other minimum than a whole number up to the capacity is a mistake" with scenarios {
   min_items = each("13", "-1", "2.5", "null", `"5"`, "true", "99999999999999999999")
-  result = run_with("{empty_spiral}, \"min_items\": {min_items}")
+  result = run_with("{empty_spiral()}, \"min_items\": {min_items}")
   expect result.exit_code == 1 and result.stdout == "" and result.stderr.contains("min_items")
 }
 
 test "the minimum may be 0, or the whole capacity" with scenarios {
-  usual = lines_for(empty_spiral)
-  expect lines_for(empty_spiral + `, "min_items": 0`) == usual
-  expect lines_for(empty_spiral + `, "min_items": 12`)
+  usual = lines_for(empty_spiral())
+  expect lines_for(empty_spiral() + `, "min_items": 0`) == usual
+  expect lines_for(empty_spiral() + `, "min_items": 12`)
     == usual + ["Note: left 12 below its minimum of 12, since the fresh stock ran out."]
 }

@@ -1,6 +1,6 @@
 // Worked cases for the slow and busy rates, run through the real main.
 import server/scenarios
-import ./one_spiral { lines_for, run_with }
+import ./files { empty_spiral, lines_for, run_with }
 
 test "items that would sell only at the daily rate are pulled" with scenarios {
   spiral = """
@@ -122,14 +122,13 @@ test "the slow rate's note comes before the busy rate's" with scenarios {
   ]
 }
 
-const empty_spiral = `"capacity": 1, "load_end": "back", "items": [], "daily_sales": 1`
-
 test "a rate on the wrong side of the daily rate is a mistake that names it" with scenarios {
   (field, rate) = each(("slow_sales", "1.000001"), ("slow_sales", "-1"), ("busy_sales", "0.999999"))
-  result = run_with("{empty_spiral}, \"{field}\": {rate}")
+  result = run_with("{empty_spiral(capacity: 1)}, \"{field}\": {rate}")
   expect result.exit_code == 1 and result.stdout == "" and result.stderr.contains(field)
 }
 
 test "all three rates may be equal" with scenarios {
-  expect lines_for(empty_spiral + `, "slow_sales": 1, "busy_sales": 1`) == lines_for(empty_spiral)
+  spiral = empty_spiral(capacity: 1)
+  expect lines_for(spiral + `, "slow_sales": 1, "busy_sales": 1`) == lines_for(spiral)
 }

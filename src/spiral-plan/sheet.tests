@@ -2,9 +2,9 @@
 // covers what the proofs don't: reading the file, and wording the steps.
 import random
 import time { Date }
-import server/scenarios { run_command }
-import ./main
-import /tests/samples { day }
+import server/scenarios
+import ./files { file_with, run_on }
+import /tests/samples { day, visit_again_in }
 import /tests/worlds { World, day_number, full_size_world, million, with_minimum, with_rates }
 
 fn rate_field(name: Str, rate: Int?) -> Text {
@@ -228,13 +228,7 @@ test "following the printed sheet leaves the planned contents" (seed: u64) with 
 
   for at, world in worlds { entries.push(entry("S{at}", world)) }
 
-  file = """
-    \{"today": "{day(0)}", "next_visit": "{day(next_visit)}", "spirals": [{entries.join(", ")}]}
-    """
-
-  scenarios.run(main.main, autostart: false, () => {
-    result = run_command("", input: file)
-    expect result.exit_code == 0 and result.stderr == ""
-    check_sheet(result.stdout, worlds, next_visit)
-  })
+  result = run_on(file_with(entries.join(", "), visit_again_in(next_visit)))
+  expect result.exit_code == 0 and result.stderr == ""
+  check_sheet(result.stdout, worlds, next_visit)
 }

@@ -1,6 +1,6 @@
 // Worked cases for the sheet's warnings, run through the real main.
 import server/scenarios
-import ./one_spiral { lines_for, run_with }
+import ./files { empty_spiral, lines_for, run_with }
 
 test "kept items that are safe only if they sell on time get a warning" with scenarios {
   spiral = """
@@ -92,11 +92,7 @@ test "it has also run out if none was given" with scenarios {
 }
 
 fn empty_spiral_selling(daily_sales: Str) -> Text {
-  """
-    "capacity": 12, "load_end": "back", "daily_sales": {daily_sales},
-    "items": [],
-    "fresh": [\{"expires": "2027-01-13", "count": 12}]
-    """
+  empty_spiral(12, daily_sales) + `, "fresh": [{"expires": "2027-01-13", "count": 12}]`
 }
 
 test "a spiral that's left empty has a note, though no whole sale is expected" with scenarios {
