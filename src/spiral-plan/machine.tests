@@ -1,3 +1,5 @@
+// What's read from a file, and the message for each mistake. limits.tests has the limits on a
+// spiral's capacity, minimum and rates.
 import random { Rng }
 import ./files { file_with }
 import /tests/samples { day, lot, slow_weekly, visit_again_in, weekly }
@@ -112,34 +114,6 @@ expect complaint("A1", `\u202e`) == "accepted"
 expect complaint("A1", `\u00ad`) == `"spirals[0].name": can't be blank`
 
 expect complaint("2027-01-13", "2027-01-06") == `next_visit must be after today`
-
-expect complaint(`"capacity": 2`, `"capacity": 1`)
-  == `"spirals[0]": has more items than its capacity`
-
-expect complaint(`"capacity": 2`, `"capacity": 0`) == `"spirals[0].capacity": must be 1 to 10000`
-expect complaint("1.5", "-1") == `"spirals[0].daily_sales": must be at least 0`
-
-expect complaint("1.5", "0.1428571")
-  == `"spirals[0].daily_sales": must have at most 6 digits after the point`
-
-expect complaint("1.5", `1, "slow_sales": 1.000001`)
-  == `"spirals[0]": slow_sales can't be above daily_sales`
-
-expect complaint("1.5", `1, "slow_sales": -1`) == `"spirals[0].slow_sales": must be at least 0`
-expect complaint("1.5", `1, "slow_sales": null`) == `"spirals[0].slow_sales": is null`
-
-expect complaint("1.5", `1, "busy_sales": 0.999999`)
-  == `"spirals[0]": busy_sales can't be below daily_sales`
-
-expect complaint("1.5", `1, "slow_sales": 1, "busy_sales": 1`) == "accepted"
-
-expect complaint("1.5", `1, "min_items": 3`) == `"spirals[0]": min_items can't be above capacity`
-
-expect complaint("1.5", `1, "min_items": -1`)
-  == `"spirals[0].min_items": must be at least 0, and not too large`
-
-expect complaint("1.5", `1, "min_items": 1.5`) == `"spirals[0].min_items": must be a whole number`
-expect complaint("1.5", `1, "min_items": null`) == `"spirals[0].min_items": is null`
 
 expect complaint("front", "top") == `"spirals[0].load_end": must be front or back`
 

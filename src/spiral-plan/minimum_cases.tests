@@ -1,6 +1,6 @@
-// Worked cases for a spiral's minimum, run through the real main.
+// Worked cases for a spiral's minimum: the top-up, and the note on a shortfall.
 import server/scenarios
-import ./files { empty_spiral, lines_for, run_with }
+import ./files { empty_spiral, lines_for }
 
 test "a top-up at the back goes above the cover" with scenarios {
   spiral = """
@@ -78,20 +78,6 @@ test "a plan that reaches the minimum is left as it is" with scenarios {
   ]
 }
 
-test "the note on the minimum comes last" with scenarios {
-  spiral = """
-    "capacity": 8, "load_end": "back", "daily_sales": 1, "min_items": 1,
-    "items": []
-    """
-
-  expect lines_for(spiral) == [
-    "Nothing to pull or add.",
-    "Found 0, pull 0, keep 0, add 0. That leaves 0 of 8.",
-    "Note: expected to run empty, and miss 7 sales.",
-    "Note: left 1 below its minimum of 1, since the fresh stock ran out.",
-  ]
-}
-
 test "the notes on the rates compare plans with the same minimum" with scenarios {
   spiral = """
     "capacity": 12, "load_end": "back", "min_items": 8,
@@ -127,15 +113,58 @@ test "a top-up stops before it would push out an old item" with scenarios {
   ]
 }
 
-test "any other minimum than a whole number up to the capacity is a mistake" with scenarios {
-  min_items = each("13", "-1", "2.5", "null", `"5"`, "true", "99999999999999999999")
-  result = run_with("{empty_spiral()}, \"min_items\": {min_items}")
-  expect result.exit_code == 1 and result.stdout == "" and result.stderr.contains("min_items")
+test "a shortfall blames an old item first, with fresh stock or with none" with scenarios {
+  fresh = each(`[{"expires": "2027-03-01", "count": 20}]`, "[]")
+  spiral = """
+    "capacity": 12, "load_end": "front", "daily_sales": 0.2, "min_items": 8,
+    "items": ["2027-01-12"], "fresh": {fresh}
+    """
+
+  expect lines_for(spiral) == [
+    "Nothing to pull or add.",
+    "Found 1, pull 0, keep 1, add 0. That leaves 1 of 12.",
+    "Front to back: 1 x 2027-01-12.",
+    "Note: 1 item must sell in time, or will expire before the next visit.",
+    "Note: left 7 below its minimum of 8, since one more in front could make an old item expire.",
+  ]
 }
 
-test "the minimum may be 0, or the whole capacity" with scenarios {
-  usual = lines_for(empty_spiral())
-  expect lines_for(empty_spiral() + `, "min_items": 0`) == usual
-  expect lines_for(empty_spiral() + `, "min_items": 12`)
-    == usual + ["Note: left 12 below its minimum of 12, since the fresh stock ran out."]
+test "a shortfall says when the stock that's left wouldn't sell" with scenarios {
+  spiral = """
+    "capacity": 12, "load_end": "back", "daily_sales": 0.1, "min_items": 6,
+    "items": [],
+    "fresh": [\{"expires": "2027-01-30", "count": 12}]
+    """
+
+  expect lines_for(spiral) == [
+    "Add 2 at the back: 2 x 2027-01-30.",
+    "Found 0, pull 0, keep 0, add 2. That leaves 2 of 12.",
+    "Front to back: 2 x 2027-01-30.",
+    "Note: left 4 below its minimum of 6,"
+      + " since the fresh stock that's left wouldn't safely sell in time.",
+  ]
+}
+
+test "the stock has run out if all that's left is a lot of none" with scenarios {
+  spiral = """
+    "capacity": 12, "load_end": "front", "daily_sales": 0.1, "min_items": 6,
+    "items": ["2027-03-01"],
+    "fresh": [\{"expires": "2027-05-06", "count": 4}, \{"expires": "2027-06-05", "count": 0}]
+    """
+
+  expect lines_for(spiral) == [
+    "Add 4 at the front: 4 x 2027-05-06.",
+    "Found 1, pull 0, keep 1, add 4. That leaves 5 of 12.",
+    "Front to back: 4 x 2027-05-06, 1 x 2027-03-01.",
+    "Note: left 1 below its minimum of 6, since the fresh stock ran out.",
+  ]
+}
+
+test "it has also run out if none was given, and that note comes last" with scenarios {
+  expect lines_for(empty_spiral() + `, "min_items": 1`) == [
+    "Nothing to pull or add.",
+    "Found 0, pull 0, keep 0, add 0. That leaves 0 of 12.",
+    "Note: expected to run empty, and miss 7 sales.",
+    "Note: left 1 below its minimum of 1, since the fresh stock ran out.",
+  ]
 }

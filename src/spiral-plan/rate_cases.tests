@@ -1,6 +1,6 @@
-// Worked cases for the slow and busy rates, run through the real main.
+// Worked cases for the slow and busy rates, and their notes.
 import server/scenarios
-import ./files { empty_spiral, lines_for, run_with }
+import ./files { lines_for }
 
 test "items that would sell only at the daily rate are pulled" with scenarios {
   spiral = """
@@ -120,15 +120,4 @@ test "the slow rate's note comes before the busy rate's" with scenarios {
     "Note: with no allowance for slow sales, the plan would pull 0 and add 7.",
     "Note: don't top it up, since busy sales would take only 10.",
   ]
-}
-
-test "a rate on the wrong side of the daily rate is a mistake that names it" with scenarios {
-  (field, rate) = each(("slow_sales", "1.000001"), ("slow_sales", "-1"), ("busy_sales", "0.999999"))
-  result = run_with("{empty_spiral(capacity: 1)}, \"{field}\": {rate}")
-  expect result.exit_code == 1 and result.stdout == "" and result.stderr.contains(field)
-}
-
-test "all three rates may be equal" with scenarios {
-  spiral = empty_spiral(capacity: 1)
-  expect lines_for(spiral + `, "slow_sales": 1, "busy_sales": 1`) == lines_for(spiral)
 }
