@@ -47,7 +47,7 @@ fn SmallWorld.check(self, slower_by: Quarters? = none, busier_by: Few? = none) {
     items: @items.map(expires => Int(expires)),
     stock: @stock.map(expires => Carton { expires, count: 1 }),
     load_end: @load_end,
-    sales_in_a_million_days: @quarter_sales_a_day * million / 4,
+    daily_rate: @quarter_sales_a_day * million / 4,
     next_visit: @next_visit,
     pulled_item: @pulled_item,
     missed_sale: @missed_sale,
@@ -198,7 +198,7 @@ test "stopping at a full spiral misses nothing, though more pulls would make roo
     items: List.filled_by(19, ahead => ahead + 3),
     stock: [Carton { expires: 60, count: 30 }],
     load_end: :front,
-    sales_in_a_million_days: million,
+    daily_rate: million,
     next_visit: 28,
     pulled_item: each(0, 1, 9),
     missed_sale: each(0, 1, 9),

@@ -11,6 +11,9 @@ import ./samples { day, lot, visit_again_in }
 
 pub const million = 1_000_000
 
+// The number of sales in a million days.
+pub type Rate = Int
+
 pub data Carton { expires: Int, count: Int }
 
 pub data World {
@@ -18,18 +21,16 @@ pub data World {
   items: List<Int>,
   stock: List<Carton>,
   load_end: End,
-  sales_in_a_million_days: Int,
   next_visit: Int,
   pulled_item: Int,
   missed_sale: Int,
-  slow_rate: Int? = none,  // These two are also sales in a million days.
-  busy_rate: Int? = none,
+  daily_rate: Rate,
+  slow_rate: Rate? = none,
+  busy_rate: Rate? = none,
   min_items: Int = 0,
 }
 
-pub fn World.slowed(self) -> World {
-  World { ..self, sales_in_a_million_days: @slow_rate else @sales_in_a_million_days }
-}
+pub fn World.slowed(self) -> World { World { ..self, daily_rate: @slow_rate else @daily_rate } }
 
 pub fn World.cover(self) -> Int? {
   @busy_rate.map(rate => (rate * @next_visit).ceil_div(million))
@@ -40,7 +41,7 @@ pub fn World.play(self, contents: [Int]) -> Int? {
   var sold = 0, missed = 0, millionths = 0
   for today in 1..=@next_visit {
     if contents[sold..].any(expires => expires < today) { return none }
-    millionths += @sales_in_a_million_days
+    millionths += @daily_rate
     while millionths >= million {
       millionths -= million
       if sold < contents.size { sold += 1 } else { missed += 1 }
@@ -52,7 +53,7 @@ pub fn World.play(self, contents: [Int]) -> Int? {
 
 // Says whether an item's turn wouldn't come by its date, if sales went on with no more visits.
 pub fn World.is_at_risk(self, ahead: Int, expires: Int) -> Bool {
-  expires * @sales_in_a_million_days < (ahead + 1) * million
+  expires * @daily_rate < (ahead + 1) * million
 }
 
 pub fn World.at_risk(self, contents: [Int]) -> Int {
@@ -116,7 +117,7 @@ fn World.arguments(self) -> (Spiral, List<Lot>, Forecast, Costs) {
 
   forecast = Forecast {
     visit: visit_again_in(@next_visit),
-    daily_sales: DailySales.units(@sales_in_a_million_days),
+    daily_sales: DailySales.units(@daily_rate),
     slow_sales: @slow_rate.map(rate => DailySales.units(rate)),
     busy_sales: @busy_rate.map(rate => DailySales.units(rate)),
   }
@@ -164,6 +165,8 @@ pub fn World.check(self, best_score: Score?) {
   expect @score(kept_by(result), result.added.map(day_number)) is some(score)
     and score == best_score
   @check_counts(result)
+  @check_effects()
+  @check_busy_rate(result)
 }
 
 // Expects the library's plan to be the usual one, topped up.
@@ -177,15 +180,21 @@ pub fn World.check_top_up(self) {
   expect result.contents().map(day_number) == @contents(kept, added)
   expect result.shortfall == max(@min_items - kept.size - added.size, 0)
   @check_counts(result)
+  @check_effects()
+  @check_busy_rate(result)
 }
 
-// Expects a plan to count its own misses and risks right, and what each rate changed.
+// Expects a plan to count its own misses and risks right.
 fn World.check_counts(self, result: Plan) {
   expect @play(result.contents().map(day_number)) == Int(result.missed_sales())
   expect @at_risk(result.contents().map(day_number)) == result.at_risk_count()
-  expect @effects() == @true_effects()
+}
 
-  // A busy rate changes no pull, and misses no more sales.
+// Expects the library to say truly what each rate changed.
+fn World.check_effects(self) { expect @effects() == @true_effects() }
+
+// Expects the busy rate to have changed no pull, and no missed sale.
+fn World.check_busy_rate(self, result: Plan) {
   unlimited = World { ..self, busy_rate: none }.plan()
   expect result.findings.map(each => each.verdict) == unlimited.findings.map(each => each.verdict)
   expect result.missed_sales() == unlimited.missed_sales()
@@ -215,7 +224,7 @@ pub fn full_size_world(edit rng: Rng, next_visit: Int) -> World {
     items,
     stock,
     load_end: if rng.chance(0.7) { :front } else { :back },
-    sales_in_a_million_days: rate,
+    daily_rate: rate,
     next_visit,
     pulled_item: prices[rng.below(prices.size)],
     missed_sale: prices[rng.below(prices.size)],
@@ -224,9 +233,9 @@ pub fn full_size_world(edit rng: Rng, next_visit: Int) -> World {
 
 // Gives a world the optional rates, most of the time. Some are 0, or equal to the daily rate.
 pub fn with_rates(edit rng: Rng, world: World) -> World {
-  daily = world.sales_in_a_million_days
-  slow_rates: List<Int?> = [none, 0, daily, daily / 2, rng.between(0, daily), daily * 4 / 5]
-  busy_rates: List<Int?> = [none, daily, daily + 1, daily + rng.between(0, daily), daily + million]
+  daily = world.daily_rate
+  slow_rates: List<Rate?> = [none, 0, daily, daily / 2, rng.between(0, daily), daily * 4 / 5]
+  busy_rates: List<Rate?> = [none, daily, daily + 1, daily + rng.between(0, daily), daily + million]
   World {
     ..world,
     slow_rate: slow_rates[rng.below(slow_rates.size)],

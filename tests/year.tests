@@ -9,7 +9,7 @@ const readme: [u8] = embed "../README.md"
 // expected. They must come to a whole number between visits.
 fn play_52_visits(first: World) -> Totals {
   var world = copy first, totals = Totals { pulled: 0, added: 0 }
-  sales = first.sales_in_a_million_days * first.next_visit / million
+  sales = first.daily_rate * first.next_visit / million
   for _ in 0..52 {
     plan = world.plan()
     totals.pulled += plan.pulled_count()
@@ -28,7 +28,7 @@ fn milk() -> World {
     items: [],
     stock: [Carton { expires: 10, count: 12 }],
     load_end: :front,
-    sales_in_a_million_days: million,
+    daily_rate: million,
     next_visit: 7,
     pulled_item: 1,
     missed_sale: 1,
@@ -54,7 +54,7 @@ test "both ways round it waste nothing, for any steady whole number of sales a d
     ..milk(),
     capacity: rng.between(1, 30),
     stock: [Carton { expires: rng.between(1, 40), count: rng.between(1, 30) }],
-    sales_in_a_million_days: rate,
+    daily_rate: rate,
     next_visit: rng.between(1, 14),
   }
 

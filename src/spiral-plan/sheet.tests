@@ -5,9 +5,9 @@ import time { Date }
 import server/scenarios
 import ./files { file_with, run_on }
 import /tests/samples { day, visit_again_in }
-import /tests/worlds { World, day_number, full_size_world, million, with_minimum, with_rates }
+import /tests/worlds { Rate, World, day_number, full_size_world, million, with_minimum, with_rates }
 
-fn rate_field(name: Str, rate: Int?) -> Text {
+fn rate_field(name: Str, rate: Rate?) -> Text {
   millionths = rate else return ""
   "\"{name}\": {millionths / million}.{(millionths % million).zero_pad(6)},"
 }
@@ -18,7 +18,7 @@ fn entry(name: Str, world: World) -> Text {
     world.stock.map(each => "\{\"expires\": \"{day(each.expires)}\", \"count\": {each.count}}")
   """
     \{"name": "{name}", "capacity": {world.capacity}, "load_end": "{world.load_end.name}",
-     {rate_field("daily_sales", world.sales_in_a_million_days)}
+     {rate_field("daily_sales", world.daily_rate)}
      {rate_field("slow_sales", world.slow_rate)} {rate_field("busy_sales", world.busy_rate)}
      {if world.min_items > 0 { "\"min_items\": {world.min_items}," } else { "" }}
      "items": [{items.join(", ")}], "fresh": [{fresh.join(", ")}],
@@ -145,7 +145,7 @@ fn check_summary(world: World, done: Outcome, lines: [Str]) {
   var notes = List<Text>()
 
   // The first note counts each item that would expire in a spiral where nothing sells.
-  idle = World { ..world, sales_in_a_million_days: 0 }
+  idle = World { ..world, daily_rate: 0 }
   spoiled = done.contents.count(expires => idle.play([expires]) is none)
   if spoiled > 0 {
     notes.push(
@@ -219,7 +219,7 @@ test "following the printed sheet leaves the planned contents" (seed: u64) with 
     quiet = World {
       ..plain,
       items: plain.items.first_items(rng.between(0, 2)),
-      sales_in_a_million_days: rng.between(0, 2 * million / next_visit),
+      daily_rate: rng.between(0, 2 * million / next_visit),
     }
 
     worlds += [plain, rated, with_minimum(edit rng, rated)]
