@@ -37,6 +37,16 @@ test "a product that doesn't sell gets no refill" {
   expect result.missed_sales() == 0
 }
 
+test "passing on the leftover stock favors the earlier spiral" {
+  spiral = loaded_at_back(12, [])
+  first = plan(spiral, [lot(14, expires: 24)], weekly(1))
+  second = plan(spiral, first.leftover, weekly(1))
+  expect (first.added.size, second.added.size, second.missed_sales()) == (12, 2, 5)
+  expect second.leftover.is_empty()
+
+  expect plan(spiral, [lot(7, expires: 24)], weekly(1)).missed_sales() == 0
+}
+
 test "an old item is pulled if the refill that delays it saves more than it costs" {
   result = plan(loaded_in_front(8, [2]), [lot(20, expires: 30)], weekly(1))
   expect result.findings == [Finding { expires: day(2), verdict: :pull(:delayed) }]

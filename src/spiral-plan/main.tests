@@ -1,5 +1,6 @@
 // These tests run the real main on a simulated machine.
 import server/scenarios { CommandResult, run_command, start_command }
+import ./files { file_with }
 
 const lobby_json: [u8] = embed "../../examples/lobby.json"
 
@@ -38,6 +39,20 @@ test "the example's plan is printed, from a file or from standard input" with sc
     expect run_command("lobby.json") == CommandResult { stdout: lobby_sheet }
     expect run_command("", input: lobby()) == CommandResult { stdout: lobby_sheet }
     expect run_command("-", input: lobby()) == CommandResult { stdout: lobby_sheet }
+  })
+}
+
+test "a machine with no spirals has a sheet with none" with scenarios {
+  sheet = """
+    Visit on 2027-01-06. Next visit on 2027-01-13.
+    Items are numbered from the front, before any is pulled.
+
+    In all, pull 0 and add 0.
+
+    """
+
+  with_tool(() => {
+    expect run_command("", input: file_with("")) == CommandResult { stdout: sheet }
   })
 }
 

@@ -168,3 +168,36 @@ test "it has also run out if none was given, and that note comes last" with scen
     "Note: left 1 below its minimum of 1, since the fresh stock ran out.",
   ]
 }
+
+test "a fresh item that's in the way isn't a shortfall's reason" with scenarios {
+  spiral = """
+    "capacity": 12, "load_end": "front", "daily_sales": 1, "min_items": 8,
+    "items": [],
+    "fresh": [\{"expires": "2027-01-08", "count": 2}]
+    """
+
+  expect lines_for(spiral) == [
+    "Add 2 at the front: 2 x 2027-01-08.",
+    "Found 0, pull 0, keep 0, add 2. That leaves 2 of 12.",
+    "Front to back: 2 x 2027-01-08.",
+    "Note: 2 items must sell in time, or will expire before the next visit.",
+    "Note: expected to run empty, and miss 5 sales.",
+    "Note: left 6 below its minimum of 8, since the fresh stock ran out.",
+  ]
+}
+
+test "a spiral that's left empty is short by its whole minimum" with scenarios {
+  spiral = """
+    "capacity": 12, "load_end": "back", "daily_sales": 0.1, "min_items": 3,
+    "items": ["2027-01-11"],
+    "fresh": [\{"expires": "2027-01-15", "count": 4}]
+    """
+
+  expect lines_for(spiral) == [
+    "Pull item 1, dated 2027-01-11: won't sell in time.",
+    "Found 1, pull 1, keep 0, add 0. That leaves 0 of 12.",
+    "Note: left empty, so any sale will be missed.",
+    "Note: left 3 below its minimum of 3,"
+      + " since the fresh stock that's left wouldn't safely sell in time.",
+  ]
+}

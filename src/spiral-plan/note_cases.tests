@@ -1,6 +1,7 @@
 // Worked cases for the notes that any spiral can have, whatever its optional fields.
 import server/scenarios
 import ./files { empty_spiral, lines_for }
+import /tests/samples { visit_again_in }
 
 test "kept items that are safe only if they sell on time get a warning" with scenarios {
   spiral = """
@@ -48,4 +49,11 @@ test "a spiral that's left empty has a note, though no whole sale is expected" w
 
 test "one a week is written 0.142858" with scenarios {
   expect lines_for(empty_spiral_selling("0.142858"))[0] == "Add 1 at the back: 1 x 2027-01-13."
+}
+
+test "missed sales have no commas, even if there are too many for an Int" with scenarios {
+  expect lines_for(empty_spiral(daily_sales: "1000")).last()
+    == "Note: expected to run empty, and miss 7000 sales."
+  expect lines_for(empty_spiral(daily_sales: "9000000000000"), visit_again_in(2_000_000)).last()
+    == "Note: expected to run empty, and miss 18000000000000000000 sales."
 }

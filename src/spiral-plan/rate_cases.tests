@@ -121,3 +121,22 @@ test "the slow rate's note comes before the busy rate's" with scenarios {
     "Note: don't top it up, since busy sales would take only 10.",
   ]
 }
+
+test "the notes on the rates follow those on the items" with scenarios {
+  spiral = """
+    "capacity": 12, "load_end": "back", "daily_sales": 1, "slow_sales": 0.5, "busy_sales": 1,
+    "items": ["2027-01-08", "2027-01-08", "2027-01-13", "2027-01-13", "2027-01-13",
+              "2027-01-13", "2027-01-13", "2027-01-13", "2027-01-13"],
+    "fresh": [\{"expires": "2027-02-05", "count": 12}]
+    """
+
+  expect lines_for(spiral) == [
+    "Pull item 2, dated 2027-01-08: won't sell in time if sales are slow.",
+    "Found 9, pull 1, keep 8, add 0. That leaves 8 of 12.",
+    "Front to back: 1 x 2027-01-08, 7 x 2027-01-13.",
+    "Note: 1 item must sell in time, or will expire before the next visit.",
+    "Note: 1 item will last until the next visit, but may not sell.",
+    "Note: with no allowance for slow sales, the plan would pull 0 and add 0.",
+    "Note: don't top it up, since busy sales would take only 7.",
+  ]
+}
