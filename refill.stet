@@ -90,8 +90,7 @@ pub fn plan(spiral: Spiral, stock: [Lot], forecast: Forecast, costs: Costs = Cos
   // Fresh items go in at the driver's end, and only where they'll sell in time.
   claim result.load_end == spiral.load_end and result.forecast == forecast
   claim every at, expires in result.added {
-    ahead = if spiral.load_end == :front { 0 } else { count_kept(result.findings) }
-    forecast.is_sold_by(ahead + at + 1, expires.day_number())
+    forecast.is_sold_by(result.kept_ahead() + at + 1, expires.day_number())
   }
 
   // Nothing else that the driver could safely do costs less, or costs the same and pulls less.
@@ -102,9 +101,8 @@ pub fn plan(spiral: Spiral, stock: [Lot], forecast: Forecast, costs: Costs = Cos
   claim match spiral.load_end {
     :front => passes_over_none(result.added, result.leftover, 0, result.added.size, forecast)
     :back => {
-      ahead = count_kept(result.findings)
-      room = max(fill_limit(spiral, forecast), spiral.min_items) - ahead
-      passes_over_none(result.added, result.leftover, ahead, room, forecast)
+      room = max(fill_limit(spiral, forecast), spiral.min_items) - result.kept_ahead()
+      passes_over_none(result.added, result.leftover, result.kept_ahead(), room, forecast)
     }
   }
 

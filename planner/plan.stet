@@ -43,6 +43,11 @@ pub spec fn Plan.fresh_ahead(self) -> Int {
   if @load_end == :front { @added.size } else { 0 }
 }
 
+// The number of old items that stay in front of the fresh ones.
+pub spec fn Plan.kept_ahead(self) -> Int {
+  if @load_end == :front { 0 } else { count_kept(@findings) }
+}
+
 pub fn Plan.pulled_count(self) -> Size {
   claim result + count_kept(@findings) == @findings.size
 

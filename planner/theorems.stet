@@ -54,10 +54,10 @@ pub proof fn a_shortfall_blames_the_stock_truly(
   claim if plan(spiral, stock, forecast, costs) returns ours
       and ours.contents() returns _
       and ours.shortfall_reason() == :stock_wont_sell {
-    ahead = if spiral.load_end == :front { 0 } else { count_kept(ours.findings) }
-    sells_at_most(stock, ahead, ours.added.size, forecast) and any lot in ours.leftover {
-      ours.added.count(each => each == lot.expires) < count_dated(stock, lot.expires)
-    }
+    sells_at_most(stock, ours.kept_ahead(), ours.added.size, forecast)
+      and any lot in ours.leftover {
+        ours.added.count(each => each == lot.expires) < count_dated(stock, lot.expires)
+      }
   }
 
   if plan(spiral, stock, forecast, costs) returns ours {

@@ -161,7 +161,6 @@ proof fn the_better_rank_is_no_worse(
 // What's true of a plan however many it adds: it judges the old items truly, behind its refill, and
 // gives each place the oldest fresh item that sells safely there.
 spec fn Plan.is_sound(self, spiral: Spiral, stock: [Lot], forecast: Forecast) -> Bool {
-  ahead = if spiral.load_end == :front { 0 } else { count_kept(@findings) }
   @load_end == spiral.load_end
     and @forecast == forecast
     and @shortfall == 0
@@ -171,8 +170,8 @@ spec fn Plan.is_sound(self, spiral: Spiral, stock: [Lot], forecast: Forecast) ->
     and gives_true_reasons(@findings, spiral.items, forecast)
     and blames_slow_sales_truly(@findings, @fresh_ahead(), forecast)
     and count_kept(@findings) == most_kept(spiral.items, @fresh_ahead(), forecast)
-    and forecast.all_sell(ahead, @added)
-    and passes_over_none(@added, @leftover, ahead, @added.size, forecast)
+    and forecast.all_sell(@kept_ahead(), @added)
+    and passes_over_none(@added, @leftover, @kept_ahead(), @added.size, forecast)
     and every date: Date {
       @added.count(each => each == date) + count_dated(@leftover, date) == count_dated(stock, date)
     }
