@@ -69,7 +69,7 @@ fn plan_front(spiral: Spiral, stock: [Lot], forecast: Forecast, costs: Costs) ->
     spec last_tried = count
     rank = candidate.rank(costs)
     proof the_better_rank_is_no_worse(best_rank, best_count, rank, count, spiral, forecast, costs)
-    if rank < best_rank {
+    if rank.is_better_than(best_rank) {
       best_count = count
       best_rank = rank
     }
@@ -80,25 +80,37 @@ fn plan_front(spiral: Spiral, stock: [Lot], forecast: Forecast, costs: Costs) ->
   add_in_front(spiral, stock, best_count, forecast)
 }
 
-// A lower rank is better.
-fn Plan.rank(self, costs: Costs) -> (i128, Size, Size, Int) {
+// What the search compares plans by, from the most important to the least.
+data Rank {
+  cost: i128,  // the cost of the pulls, less a credit for each sale that's made
+  pulled: Size,
+  at_risk: Size,
+  added: Size,
+}
+
+// It's better to add more, and to have less of the rest.
+fn Rank.is_better_than(self, other: Rank) -> Bool {
+  (@cost, @pulled, @at_risk, -@added) < (other.cost, other.pulled, other.at_risk, -other.added)
+}
+
+fn Plan.rank(self, costs: Costs) -> Rank {
   claim every spiral: Spiral {
     if spiral.items.size == @findings.size {
       is_rank_of(result, @counts(), spiral, @forecast, costs)
     }
   }
 
-  claim result.3 == -@added.size
+  claim result.added == @added.size
 
   // An item that lasts until the next visit isn't at risk in a place that the expected sales reach.
   claim if @contents() returns contents and contents.size <= @forecast.expected_sales() {
-    result.2 == 0
+    result.at_risk == 0
   }
 
-  claim if count_kept(@findings) == 0 and @forecast.all_sell(0, @added) { result.2 == 0 }
+  claim if count_kept(@findings) == 0 and @forecast.all_sell(0, @added) { result.at_risk == 0 }
 
   // Crediting the sales made ranks plans as charging for those missed would, and can't overflow.
   sales = min(@forecast.demand(), @contents().size)
   cost = i128(costs.pulled_item) * @pulled_count() - sales * costs.missed_sale
-  (cost, @pulled_count(), @at_risk_count(), -@added.size)
+  Rank { cost, pulled: @pulled_count(), at_risk: @at_risk_count(), added: @added.size }
 }

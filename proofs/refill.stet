@@ -115,25 +115,25 @@ proof fn front_is_cheapest(
   }
 }
 
-// Says that a rank starts with these counts' cost, less the cost of missing every sale, and then
-// the number that they pull.
+// Says that a rank has these counts' cost, less the cost of missing every sale, and the number that
+// they pull.
 spec fn is_rank_of(
-  rank: (i128, Size, Size, Int),
+  rank: Rank,
   counts: Counts,
   spiral: Spiral,
   forecast: Forecast,
   costs: Costs,
 ) -> Bool {
-  rank.0 + forecast.expected_sales() * costs.missed_sale == counts.cost(spiral, forecast, costs)
-    and rank.1 == spiral.items.size - counts.kept
+  rank.cost + forecast.expected_sales() * costs.missed_sale == counts.cost(spiral, forecast, costs)
+    and rank.pulled == spiral.items.size - counts.kept
 }
 
 // A rank doesn't count missed sales that cost nothing. But the item that would save one puts
 // nothing at risk, so the last tie-break adds it.
 proof fn the_better_rank_is_no_worse(
-  best_rank: (i128, Size, Size, Int),
+  best_rank: Rank,
   best_count: Int,
-  rank: (i128, Size, Size, Int),
+  rank: Rank,
   count: Int,
   spiral: Spiral,
   forecast: Forecast,
@@ -143,13 +143,13 @@ proof fn the_better_rank_is_no_worse(
   spec previous = in_front(spiral, count - 1, forecast)
   spec latest = in_front(spiral, count, forecast)
 
-  require 0 <= best_count < count, best_rank.3 == -best_count, rank.3 == -count
+  require 0 <= best_count < count, best_rank.added == best_count, rank.added == count
   require is_rank_of(best_rank, best, spiral, forecast, costs)
   require is_rank_of(rank, latest, spiral, forecast, costs)
   require best.is_no_worse(previous, spiral, forecast, costs)
-  require latest.kept + count > forecast.expected_sales() or rank.2 == 0
+  require latest.kept + count > forecast.expected_sales() or rank.at_risk == 0
 
-  claim if rank < best_rank {
+  claim if rank.is_better_than(best_rank) {
     latest.is_no_worse(best, spiral, forecast, costs)
   } else {
     best.is_no_worse(latest, spiral, forecast, costs)
