@@ -13,7 +13,8 @@ import ./inspection {
 }
 import ./rates { keeping_as_many_keeps_the_same, pull_the_same }
 import ./stock {
-  Lot, Row, count_dated, has_one_to_sell, is_in_stock, passes_over_none, select, sells_at_most,
+  Lot, Row, Selection, count_dated, has_one_to_sell, is_in_stock, passes_over_none, select,
+  sells_at_most,
 }
 
 part planner/plan, planner/search, planner/top_up, planner/loading, planner/theorems
@@ -112,14 +113,15 @@ pub fn plan(spiral: Spiral, stock: [Lot], forecast: Forecast, costs: Costs = Cos
   }
 
   // The shortfall is right, and is left only where no more could go in.
-  claim result.shortfall == max(spiral.min_items - result.contents().size, 0)
+  claim result.shortfall
+    == max(spiral.min_items - count_kept(result.findings) - result.added.size, 0)
   claim result.shortfall == 0 or has_no_room_for_more(result.counts(), spiral, stock, forecast)
 
   no_minimum = Spiral { ..spiral, min_items: 0 }
   usual = usual_plan(no_minimum, stock, forecast, costs)
-  if usual.contents().size >= spiral.min_items { return usual }
+  if usual.item_count() >= spiral.min_items { return usual }
 
-  var topped_up = top_up(usual, spiral, stock, forecast)
+  topped_up = top_up(usual, spiral, stock, forecast)
   proof adding_more_is_still_cheapest(
     usual.counts(),
     topped_up.counts(),
@@ -144,6 +146,5 @@ pub fn plan(spiral: Spiral, stock: [Lot], forecast: Forecast, costs: Costs = Cos
     }
   }
 
-  topped_up.shortfall = spiral.min_items - topped_up.contents().size
   topped_up
 }

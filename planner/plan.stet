@@ -48,6 +48,13 @@ pub spec fn Plan.kept_ahead(self) -> Int {
   if @load_end == :front { 0 } else { count_kept(@findings) }
 }
 
+// The size of `contents()`, without building the list.
+fn Plan.item_count(self) -> Size {
+  claim result == count_kept(@findings) + @added.size
+
+  @findings.size - @pulled_count() + @added.size
+}
+
 pub fn Plan.pulled_count(self) -> Size {
   claim result + count_kept(@findings) == @findings.size
 
@@ -58,7 +65,7 @@ pub fn Plan.pulled_count(self) -> Size {
 pub fn Plan.missed_sales(self) -> i128 {
   claim result == max(@forecast.expected_sales() - count_kept(@findings) - @added.size, 0)
 
-  max(@forecast.demand() - @contents().size, 0)
+  max(@forecast.demand() - @item_count(), 0)
 }
 
 // Returns how many items last until the next visit, but are too far back to sell before their date.

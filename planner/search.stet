@@ -51,7 +51,7 @@ fn plan_front(spiral: Spiral, stock: [Lot], forecast: Forecast, costs: Costs) ->
   for count in 1..limit + 1 {
     // The best plan so far fits, and none that was tried is better.
     invariant best_count == 0
-      or add_in_front(spiral, stock, best_count, forecast).contents().size <= limit
+      or add_in_front(spiral, stock, best_count, forecast).item_count() <= limit
     invariant add_in_front(spiral, stock, best_count, forecast).added.size == best_count
     invariant if would_be_empty and count > 1 { best_count > 0 }
     invariant every tried in 0..count {
@@ -64,7 +64,7 @@ fn plan_front(spiral: Spiral, stock: [Lot], forecast: Forecast, costs: Costs) ->
     proof delay_saves_nothing(spiral.items, last_tried, forecast)
 
     // Either the usable stock has run out, or the last candidate already reached the limit.
-    if candidate.added.size < count or candidate.contents().size > limit { break }
+    if candidate.added.size < count or candidate.item_count() > limit { break }
 
     spec last_tried = count
     rank = candidate.rank(costs)
@@ -103,14 +103,12 @@ fn Plan.rank(self, costs: Costs) -> Rank {
   claim result.added == @added.size
 
   // An item that lasts until the next visit isn't at risk in a place that the expected sales reach.
-  claim if @contents() returns contents and contents.size <= @forecast.expected_sales() {
-    result.at_risk == 0
-  }
+  claim if count_kept(@findings) + @added.size <= @forecast.expected_sales() { result.at_risk == 0 }
 
   claim if count_kept(@findings) == 0 and @forecast.all_sell(0, @added) { result.at_risk == 0 }
 
   // Crediting the sales made ranks plans as charging for those missed would, and can't overflow.
-  sales = min(@forecast.demand(), @contents().size)
+  sales = min(@forecast.demand(), @item_count())
   cost = i128(costs.pulled_item) * @pulled_count() - sales * costs.missed_sale
   Rank { cost, pulled: @pulled_count(), at_risk: @at_risk_count(), added: @added.size }
 }

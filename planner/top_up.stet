@@ -7,7 +7,7 @@ fn top_up(usual: Plan, spiral: Spiral, stock: [Lot], forecast: Forecast) -> Plan
   spec before = usual.counts()
   spec after = result.counts()
 
-  proved require usual.is_sound(spiral, stock, forecast)
+  proved require usual.is_sound(Spiral { ..spiral, min_items: 0 }, stock, forecast)
   proved require before.kept + before.added < spiral.min_items
   claim result.is_sound(spiral, stock, forecast)
   claim every at, expires in result.contents() { forecast.is_safe(at + 1, expires) }

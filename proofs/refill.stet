@@ -158,12 +158,12 @@ proof fn the_better_rank_is_no_worse(
   delay_saves_nothing(spiral.items, count - 1, forecast)
 }
 
-// What's true of a plan however many it adds: it judges the old items truly, behind its refill, and
-// gives each place the oldest fresh item that sells safely there.
+// What's true of a plan however many it adds: it judges the old items truly, behind its refill,
+// gives each place the oldest fresh item that sells safely there, and has the right shortfall.
 spec fn Plan.is_sound(self, spiral: Spiral, stock: [Lot], forecast: Forecast) -> Bool {
   @load_end == spiral.load_end
     and @forecast == forecast
-    and @shortfall == 0
+    and @shortfall == max(spiral.min_items - count_kept(@findings) - @added.size, 0)
     and @findings.map(finding => finding.expires) == spiral.items
     and pulls_only_unsafe(@findings, @fresh_ahead(), forecast)
     and keeps_only_safe(@findings, @fresh_ahead(), forecast)
