@@ -18,7 +18,7 @@ import ./stock {
 }
 
 part planner/plan, planner/search, planner/top_up, planner/loading, planner/theorems
-part proofs/refill
+part proofs/refill, proofs/top_up
 
 pub type Capacity = Size where 1 <= it
 pub type End = front | back
@@ -117,34 +117,11 @@ pub fn plan(spiral: Spiral, stock: [Lot], forecast: Forecast, costs: Costs = Cos
     == max(spiral.min_items - count_kept(result.findings) - result.added.size, 0)
   claim result.shortfall == 0 or has_no_room_for_more(result.counts(), spiral, stock, forecast)
 
-  no_minimum = Spiral { ..spiral, min_items: 0 }
-  usual = usual_plan(no_minimum, stock, forecast, costs)
+  usual = usual_plan(Spiral { ..spiral, min_items: 0 }, stock, forecast, costs)
   if usual.item_count() >= spiral.min_items { return usual }
 
   topped_up = top_up(usual, spiral, stock, forecast)
-  proof adding_more_is_still_cheapest(
-    usual.counts(),
-    topped_up.counts(),
-    no_minimum,
-    spiral,
-    stock,
-    forecast,
-    costs,
-  )
-  prove if spiral.load_end == :back {
-    ahead = count_kept(topped_up.findings)
-    room = fill_limit(spiral, forecast) - ahead
-    passes_over_none(topped_up.added, topped_up.leftover, ahead, room, forecast)
-  } by {
-    // Below the cover, the usual plan stopped only because no more would sell.
-    ahead = count_kept(usual.findings)
-    is_no_longer(topped_up.added, stock, ahead, usual.added.size, forecast)
-    if fill_limit(spiral, forecast) > spiral.min_items {
-      prove every lot in topped_up.leftover {
-        not forecast.sells_safely(ahead + topped_up.added.size + 1, lot.expires)
-      }
-    }
-  }
-
+  proof adding_more_is_still_cheapest(usual, topped_up, spiral, stock, forecast, costs)
+  proof a_top_up_leaves_no_gap_below_the_cover(usual, topped_up, spiral, stock, forecast)
   topped_up
 }

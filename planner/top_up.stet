@@ -20,33 +20,14 @@ fn top_up(usual: Plan, spiral: Spiral, stock: [Lot], forecast: Forecast) -> Plan
   claim after.kept + after.added == spiral.min_items
     or has_no_room_for_more(after, spiral, stock, forecast)
 
-  match spiral.load_end {
+  topped_up = match spiral.load_end {
     :front => {
       wanted = spiral.min_items - kept(usual.findings).size
-      room = room_in_front(usual.findings, wanted, forecast)
-      topped_up = add_in_front(spiral, stock, room, forecast)
-      spec added = topped_up.added.size
-      spec items = spiral.items
-
-      // The kept items are safe behind this many. If `room` is what stopped it, one more is too
-      // many.
-      proof more_in_front_keeps_as_many(
-        usual.findings, items, before.added, added, items.size, forecast,
-      )
-      proof more_in_front_keeps_as_many(
-        usual.findings,
-        items,
-        before.added,
-        added + 1,
-        items.size,
-        forecast,
-      )
-      topped_up
+      add_in_front(spiral, stock, room_in_front(usual.findings, wanted, forecast), forecast)
     }
-    :back => {
-      topped_up = add_at_back(spiral, stock, spiral.min_items, forecast)
-      proof is_no_longer(usual.added, stock, before.kept, topped_up.added.size, forecast)
-      topped_up
-    }
+    :back => add_at_back(spiral, stock, spiral.min_items, forecast)
   }
+
+  proof a_top_up_loses_nothing(usual, topped_up.added.size, spiral, stock, forecast)
+  topped_up
 }

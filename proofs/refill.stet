@@ -176,26 +176,3 @@ spec fn Plan.is_sound(self, spiral: Spiral, stock: [Lot], forecast: Forecast) ->
       @added.count(each => each == date) + count_dated(@leftover, date) == count_dated(stock, date)
     }
 }
-
-proof fn is_no_longer(added: [Date], stock: [Lot], ahead: Int, most: Int, forecast: Forecast) {
-  require is_in_stock(added, stock), forecast.all_sell(ahead, added)
-  claim if sells_at_most(stock, ahead, most, forecast) { added.size <= most }
-}
-
-// A top-up pulls nothing more and misses no more sales, and a minimum allows no new rival.
-proof fn adding_more_is_still_cheapest(
-  usual: Counts,
-  ours: Counts,
-  no_minimum: Spiral,
-  spiral: Spiral,
-  stock: [Lot],
-  forecast: Forecast,
-  costs: Costs,
-) {
-  require no_minimum == Spiral { ..spiral, min_items: 0 }
-  require usual.is_cheapest(no_minimum, stock, forecast, costs)
-  require ours.kept == usual.kept, ours.added >= usual.added
-  claim ours.is_cheapest(spiral, stock, forecast, costs)
-
-  keeping_and_selling_more_is_no_worse(ours, usual, spiral, forecast, costs)
-}
