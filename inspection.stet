@@ -6,6 +6,8 @@ import time { Date }
 import ./driver { after_pulling }
 import ./forecast { Forecast }
 
+part proofs/inspection
+
 // Why an item isn't safe at the slow rate.
 pub type Reason =
   | expired   // It's already past its date.
@@ -97,6 +99,12 @@ pub spec fn blames_slow_sales_truly(
     finding.only_if_slow
       == (finding.verdict != :keep and forecast.is_sold_by(place, finding.expires.day_number()))
   }
+}
+
+// Says that two inspections of a spiral pull the same items, whatever their reasons.
+pub spec fn pull_the_same(ours: [Finding], theirs: [Finding]) -> Bool {
+  ours.size == theirs.size
+    and every at in 0..ours.size { (ours[at].verdict == :keep) == (theirs[at].verdict == :keep) }
 }
 
 // Judges `items`, which run from front to back, given that `fresh_ahead` new ones will go in front
@@ -212,28 +220,4 @@ pub proof fn no_choice_keeps_more(
 
 pub proof fn delay_saves_nothing(items: [Date], ahead: Int, forecast: Forecast) {
   claim most_kept(items, ahead + 1, forecast) <= most_kept(items, ahead, forecast)
-}
-
-// With more in front, as many old items stay just if all those that were kept are still safe.
-internal proof fn more_in_front_keeps_as_many(
-  findings: [Finding],
-  items: [Date],
-  ahead: Int,
-  more_ahead: Int,
-  size: Int,
-  forecast: Forecast,
-) {
-  spec lost = count_kept(findings[..size]) - most_kept(items[..size], more_ahead, forecast)
-
-  require 0 <= size <= findings.size, findings.size == items.size, ahead <= more_ahead
-  require findings.map(finding => finding.expires) == items
-  require pulls_only_unsafe(findings, ahead, forecast), keeps_only_safe(findings, ahead, forecast)
-  decreases size
-
-  claim 0 <= lost <= more_ahead - ahead
-  claim (lost == 0) == keeps_only_safe(findings[..size], more_ahead, forecast)
-
-  if size > 0 {
-    more_in_front_keeps_as_many(findings, items, ahead, more_ahead, size - 1, forecast)
-  }
 }

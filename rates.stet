@@ -5,7 +5,7 @@ pub module
 import ./cheapest { Rival }
 import ./driver { steps_for }
 import ./forecast { Forecast }
-import ./inspection { Finding, count_kept, keeps_only_safe, pulls_only_unsafe }
+import ./inspection { Finding, count_kept, keeping_as_many_keeps_the_same }
 import ./refill { Costs, Plan, Spiral, plan }
 import ./stock { Lot }
 
@@ -67,7 +67,8 @@ pub proof fn a_busy_rate_changes_no_pull_and_no_sale(
       and ours.contents() returns _
       and plan(spiral, stock, unlimited, costs) returns theirs
       and theirs.contents() returns _ {
-    ours.missed_sales() == theirs.missed_sales() and pull_the_same(ours.findings, theirs.findings)
+    ours.missed_sales() == theirs.missed_sales()
+      and inspection.pull_the_same(ours.findings, theirs.findings)
   }
 
   if plan(spiral, stock, forecast, costs) returns ours
@@ -91,7 +92,7 @@ pub proof fn a_busy_rate_changes_no_pull_and_no_sale(
   }
 }
 
+// This is here only for callers whose claims name it through this module.
 pub spec fn pull_the_same(ours: [Finding], theirs: [Finding]) -> Bool {
-  ours.size == theirs.size
-    and every at in 0..ours.size { (ours[at].verdict == :keep) == (theirs[at].verdict == :keep) }
+  inspection.pull_the_same(ours, theirs)
 }
