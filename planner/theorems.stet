@@ -70,22 +70,9 @@ pub proof fn a_shortfall_blames_the_stock_truly(
 }
 
 // The harm that a plan must rule out, stated day by day and without the planner's rule: an item
-// that's still in the spiral on any morning up to the next visit isn't past its date.
-pub proof fn nothing_expires_in_the_spiral(
-  spiral: Spiral,
-  stock: [Lot],
-  forecast: Forecast,
-  costs: Costs,
-  day: Int,
-) {
-  require forecast.visit.today.day_number() <= day <= forecast.visit.next.day_number()
-  claim every at, expires in plan(spiral, stock, forecast, costs).contents() {
-    forecast.is_sold_by(at + 1, day - 1) or expires.day_number() >= day
-  }
-}
-
-// The same for real sales, however unevenly they come. `sold` is their running total on the night
-// before `day`, and is at least the whole sales that the slow rate would have made by then.
+// that's still in the spiral on any morning up to the next visit isn't past its date, however
+// unevenly sales come. `sold` is their running total on the night before `day`, and is at least the
+// whole sales that the slow rate would have made by then.
 pub proof fn uneven_sales_let_nothing_expire(
   spiral: Spiral,
   stock: [Lot],
