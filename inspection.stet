@@ -107,6 +107,17 @@ pub spec fn pull_the_same(ours: [Finding], theirs: [Finding]) -> Bool {
     and every at in 0..ours.size { (ours[at].verdict == :keep) == (theirs[at].verdict == :keep) }
 }
 
+// Returns the deepest place where an old item is safe, or 0 if there's none. All that this module
+// decides about safety goes by it.
+fn deepest_safe_place(expires: Date, forecast: Forecast) -> i128 {
+  claim result >= 0
+  claim every place in 1..=Int.max_value() { (place <= result) == forecast.is_safe(place, expires) }
+
+  // An item that lasts until the next visit is safe anywhere.
+  if expires >= forecast.visit.next { return Int.max_value() }
+  forecast.slowed().sales_through(expires)
+}
+
 // Judges `items`, which run from front to back, given that `fresh_ahead` new ones will go in front
 // of them. Pulling an item moves the rest forward, which may save them.
 pub fn inspect(items: [Date], fresh_ahead: Size, forecast: Forecast) -> List<Finding> {
@@ -118,7 +129,6 @@ pub fn inspect(items: [Date], fresh_ahead: Size, forecast: Forecast) -> List<Fin
   claim gives_true_reasons(result, items, forecast)
   claim blames_slow_sales_truly(result, fresh_ahead, forecast)
 
-  slow = forecast.slowed()
   var findings = List<Finding>(), kept_so_far = 0, kept_with_no_refill = 0
   for at, expires in items {
     invariant findings.map(finding => finding.expires) == items[..at]
@@ -132,10 +142,9 @@ pub fn inspect(items: [Date], fresh_ahead: Size, forecast: Forecast) -> List<Fin
     invariant blames_slow_sales_truly(findings, fresh_ahead, forecast)
 
     place = fresh_ahead + kept_so_far + 1
-    reach = slow.sales_through(expires)
-    lasts = expires >= forecast.visit.next
-    was_safe = lasts or kept_with_no_refill + 1 <= reach
-    is_safe = lasts or place <= reach
+    deepest = deepest_safe_place(expires, forecast)
+    was_safe = kept_with_no_refill + 1 <= deepest
+    is_safe = place <= deepest
     if was_safe { kept_with_no_refill += 1 }
     if is_safe { kept_so_far += 1 }
 
@@ -157,45 +166,26 @@ pub fn inspect(items: [Date], fresh_ahead: Size, forecast: Forecast) -> List<Fin
 }
 
 // Returns how many fresh items, up to `wanted`, can go in front with every kept item still safe.
-internal fn room_in_front(findings: [Finding], wanted: Size, forecast: Forecast) -> Size {
-  proved require keeps_only_safe(findings, 0, forecast)
-  claim result <= wanted and keeps_only_safe(findings, result, forecast)
-  claim result == wanted or not keeps_only_safe(findings, result + 1, forecast)
+// It's negative if one isn't safe even with none in front.
+internal fn room_in_front(findings: [Finding], wanted: Size, forecast: Forecast) -> Int {
+  claim result <= wanted
+  claim every ahead in 0..=wanted {
+    (ahead <= result) == keeps_only_safe(findings, ahead, forecast)
+  }
 
-  slow = forecast.slowed()
-  var room = wanted, kept_so_far = 0
+  var room = Int(wanted), kept_so_far = 0
   for at, finding in findings {
-    invariant kept_so_far == count_kept(findings[..at])
-    invariant room <= wanted and keeps_only_safe(findings[..at], room, forecast)
-    invariant room == wanted or not keeps_only_safe(findings[..at], room + 1, forecast)
+    invariant kept_so_far == count_kept(findings[..at]) and -at <= room <= wanted
+    invariant every ahead in 0..=wanted {
+      (ahead <= room) == keeps_only_safe(findings[..at], ahead, forecast)
+    }
 
     if finding.verdict != :keep { continue }
     kept_so_far += 1
-    if finding.expires < forecast.visit.next {
-      room = Size(min(slow.sales_through(finding.expires) - kept_so_far, room))
-    }
+    room = Int(min(deepest_safe_place(finding.expires, forecast) - kept_so_far, room))
   }
 
   room
-}
-
-// Says whether every kept item would be safe behind `fresh_ahead` fresh ones.
-internal fn are_kept_safe_behind(
-  findings: [Finding],
-  fresh_ahead: Size,
-  forecast: Forecast,
-) -> Bool {
-  claim result == keeps_only_safe(findings, fresh_ahead, forecast)
-
-  slow = forecast.slowed()
-  var kept_so_far = 0
-  for finding in findings {
-    if finding.verdict != :keep { continue }
-    kept_so_far += 1
-    if slow.outlook(fresh_ahead + kept_so_far, finding.expires) == :spoils { return false }
-  }
-
-  true
 }
 
 // No other choice of pulls safely keeps more, behind as many fresh items or behind more.

@@ -47,3 +47,11 @@ test "slow sales are blamed only if the item would sell as expected, behind the 
     (:keep, false),
   ]
 }
+
+test "the room in front is what the tightest kept item allows" {
+  findings = inspect([-1, 5, 4, 7].map(day), 0, weekly(1))
+  expect room_in_front(findings, 9, weekly(1)) == 2
+  expect room_in_front(findings, 1, weekly(1)) == 1
+  expect room_in_front(findings, 9, slow_weekly(1, 0.5)) == 0
+  expect room_in_front(findings, 9, slow_weekly(1, 0)) < 0
+}

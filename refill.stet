@@ -7,10 +7,10 @@ import ./cheapest { Counts, Rival }
 import ./driver { after_pulling }
 import ./forecast { Forecast }
 import ./inspection {
-  Finding, are_kept_safe_behind, blames_slow_sales_truly, count_kept, delay_saves_nothing,
-  gives_true_reasons, inspect, keeping_as_many_keeps_the_same, keeps_in_order, keeps_only_safe,
-  kept, more_in_front_keeps_as_many, most_kept, no_choice_keeps_more, pull_the_same,
-  pulls_only_unsafe, room_in_front,
+  Finding, blames_slow_sales_truly, count_kept, delay_saves_nothing, gives_true_reasons, inspect,
+  keeping_as_many_keeps_the_same, keeps_in_order, keeps_only_safe, kept,
+  more_in_front_keeps_as_many, most_kept, no_choice_keeps_more, pull_the_same, pulls_only_unsafe,
+  room_in_front,
 }
 import ./stock {
   Lot, Row, Selection, count_dated, has_one_to_sell, is_in_stock, passes_over_none, select,

@@ -122,7 +122,9 @@ pub fn Plan.shortfall_reason(self) -> ShortfallReason? {
   }
 
   if @shortfall == 0 { return none }
-  if @load_end == :front and not are_kept_safe_behind(@findings, @added.size + 1, @forecast) {
+
+  one_more = @added.size + 1
+  if @load_end == :front and room_in_front(@findings, one_more, @forecast) < one_more {
     return :old_item_in_the_way
   }
 

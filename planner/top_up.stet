@@ -23,7 +23,8 @@ fn top_up(usual: Plan, spiral: Spiral, stock: [Lot], forecast: Forecast) -> Plan
   topped_up = match spiral.load_end {
     :front => {
       wanted = spiral.min_items - kept(usual.findings).size
-      add_in_front(spiral, stock, room_in_front(usual.findings, wanted, forecast), forecast)
+      room = room_in_front(usual.findings, wanted, forecast)
+      add_in_front(spiral, stock, room, forecast)
     }
     :back => add_at_back(spiral, stock, spiral.min_items, forecast)
   }
