@@ -28,7 +28,7 @@ pub fn driver_sheet(machine: Machine) -> Text {
   for slot in machine.slots {
     plan = refill.plan(slot.spiral, slot.stock, slot.forecast, slot.costs)
     sheet.add("\n{printf.replace_control_chars(slot.name)}\n")
-    lines = instructions(plan) + outcome(slot, plan) + rate_notes(slot) + minimum_note(slot, plan)
+    lines = instructions(plan) + summary(slot, plan) + notes(slot, plan)
     for line in lines { sheet.add("  {line}\n") }
     pulled += plan.pulled_count()
     added += plan.added.size
@@ -52,7 +52,24 @@ fn instructions(plan: Plan) -> List<Text> {
   lines
 }
 
-fn outcome(slot: Slot, plan: Plan) -> List<Text> {
+// Gives the counts, and what the driver should see in the spiral afterward.
+fn summary(slot: Slot, plan: Plan) -> List<Text> {
+  contents = plan.contents()
+  kept = inspection.kept(plan.findings).size
+  var lines: List<Text> = [
+    "Found {plan.findings.size}, pull {plan.pulled_count()}, keep {kept}, add {plan.added.size}."
+      + " That leaves {contents.size} of {slot.spiral.capacity}.",
+  ]
+
+  if not contents.is_empty() {
+    lines.push("Front to back: {driver.batches(contents).map(describe).join(", ")}.")
+  }
+
+  lines
+}
+
+// Every note that a spiral can have is here, in the order that they're printed.
+fn notes(slot: Slot, plan: Plan) -> List<Text> {
   // Unless there's a warning, nothing expires before the next visit, even if nothing sells.
   claim (any line in result { line.contains("must sell in time") })
     or every expires in plan.contents() {
@@ -66,17 +83,7 @@ fn outcome(slot: Slot, plan: Plan) -> List<Text> {
     }
   }
 
-  contents = plan.contents()
-  kept = inspection.kept(plan.findings).size
-  var lines: List<Text> = [
-    "Found {plan.findings.size}, pull {plan.pulled_count()}, keep {kept}, add {plan.added.size}."
-      + " That leaves {contents.size} of {slot.spiral.capacity}.",
-  ]
-
-  if not contents.is_empty() {
-    lines.push("Front to back: {driver.batches(contents).map(describe).join(", ")}.")
-  }
-
+  var lines = List<Text>()
   must_sell = plan.must_sell_count()
   if must_sell > 0 {
     lines.push(
@@ -86,9 +93,8 @@ fn outcome(slot: Slot, plan: Plan) -> List<Text> {
 
   missed = plan.missed_sales()
   if missed > 0 {
-    sales = if missed == 1 { "sale" } else { "sales" }
-    lines.push("Note: expected to run empty, and miss {missed} {sales}.")
-  } else if contents.is_empty() {
+    lines.push("Note: expected to run empty, and miss {describe_sales(missed)}.")
+  } else if plan.added.is_empty() and plan.pulled_count() == plan.findings.size {
     lines.push("Note: left empty, so any sale will be missed.")
   }
 
@@ -99,12 +105,7 @@ fn outcome(slot: Slot, plan: Plan) -> List<Text> {
     )
   }
 
-  lines
-}
-
-fn rate_notes(slot: Slot) -> List<Text> {
   effects = rates.effects(slot.spiral, slot.stock, slot.forecast, slot.costs)
-  var lines = List<Text>()
   if effects.without_slow_sales is some(other) {
     lines.push(
       "Note: with no allowance for slow sales,"
@@ -116,15 +117,20 @@ fn rate_notes(slot: Slot) -> List<Text> {
     lines.push("Note: don't top it up, since busy sales would take only {cover}.")
   }
 
+  if plan.shortfall_reason() is some(reason) {
+    lines.push(
+      "Note: left {plan.shortfall} below its minimum of {slot.spiral.min_items},"
+        + " since {explain_shortfall(reason)}."
+    )
+  }
+
   lines
 }
 
-fn minimum_note(slot: Slot, plan: Plan) -> List<Text> {
-  reason = plan.shortfall_reason() else return []
-  [
-    "Note: left {plan.shortfall} below its minimum of {slot.spiral.min_items},"
-      + " since {explain_shortfall(reason)}.",
-  ]
+// `with_noun` won't do here. It takes an Int, which missed sales can overflow, and it would put a
+// comma in 7000, which the sheet prints without one.
+fn describe_sales(count: i128) -> Text {
+  if count == 1 { "1 sale" } else { "{count} sales" }
 }
 
 fn describe(batch: Batch) -> Text { "{batch.count} x {batch.expires}" }

@@ -30,14 +30,12 @@ test "the short dates end up in front, whichever end is loaded" {
 
 test "the driver is told of missed sales, and of items that may not sell" {
   busy = slot_with(:back, [9], [])
-  expect outcome(busy, plan_for(busy)) == [
-    "Found 1, pull 0, keep 1, add 0. That leaves 1 of 4.",
-    "Front to back: 1 x 2027-01-15.",
-    "Note: expected to run empty, and miss 6 sales.",
-  ]
+  expect summary(busy, plan_for(busy))
+    == ["Found 1, pull 0, keep 1, add 0. That leaves 1 of 4.", "Front to back: 1 x 2027-01-15."]
+  expect notes(busy, plan_for(busy)) == ["Note: expected to run empty, and miss 6 sales."]
 
   idle = Slot { ..busy, forecast: weekly(0) }
-  expect outcome(idle, plan_for(idle)).last()
+  expect notes(idle, plan_for(idle)).last()
     == "Note: 1 item will last until the next visit, but may not sell."
 }
 
