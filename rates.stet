@@ -29,10 +29,19 @@ pub fn effects(
   claim never panics
   claim terminates
 
-  var effects = Effects {}
-  if forecast.slow_sales is none and forecast.busy_sales is none { return effects }
+  if forecast.slow_sales is none and forecast.busy_sales is none { return Effects {} }
+  effects_on(plan(spiral, stock, forecast, costs), spiral, stock, costs)
+}
 
-  actual = totals(plan(spiral, stock, forecast, costs))
+// The same, for a caller who already has the plan. The other arguments must be those that it was
+// made from.
+pub fn effects_on(made: Plan, spiral: Spiral, stock: [Lot], costs: Costs) -> Effects {
+  claim never panics
+  claim terminates
+
+  forecast = made.forecast
+  actual = totals(made)
+  var effects = Effects {}
   if forecast.slow_sales is not none {
     unslowed = totals(plan(spiral, stock, Forecast { ..forecast, slow_sales: none }, costs))
     if unslowed != actual { effects.without_slow_sales = unslowed }

@@ -105,7 +105,7 @@ fn notes(slot: Slot, plan: Plan) -> List<Text> {
     )
   }
 
-  effects = rates.effects(slot.spiral, slot.stock, slot.forecast, slot.costs)
+  effects = rates.effects_on(plan, slot.spiral, slot.stock, slot.costs)
   if effects.without_slow_sales is some(other) {
     lines.push(
       "Note: with no allowance for slow sales,"
