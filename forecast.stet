@@ -17,6 +17,7 @@ pub type Place = Int where 1 <= it
 
 pub data Visit { today: Date, next: Date } where today < next, "the next visit must be after today"
 
+// The command's SpiralEntry repeats these rules, so that it can refuse a file and not panic.
 pub data Forecast {
   visit: Visit,
   daily_sales: DailySales,

@@ -23,6 +23,7 @@ part proofs/refill, proofs/top_up
 pub type Capacity = Size where 1 <= it
 pub type End = front | back
 
+// The command's SpiralEntry repeats these rules, so that it can refuse a file and not panic.
 pub data Spiral {
   capacity: Capacity,
   load_end: End,

@@ -7,6 +7,9 @@ import unicode
 import refill/forecast { DailySales, Forecast, Visit }
 import refill/stock { Lot }
 
+// This has the prover show that whatever the reader accepts meets the library's rules.
+must only panic explicitly
+
 pub data Machine { visit: Visit, slots: List<Slot> }
 
 // A named spiral, with all that it takes to plan it.
@@ -32,7 +35,7 @@ fn reading_of(name: Str) -> Text {
 }
 
 // The library has no limit, but a plan lists every item, so a far larger one could use up memory.
-type Capacity = Int where 1 <= it <= 10_000
+type FileCapacity = Int where 1 <= it <= 10_000
 
 data MachineFile { today: Date, next_visit: Date, spirals: List<SpiralEntry> }
   where today < next_visit, "next_visit must be after today"
@@ -40,9 +43,12 @@ data MachineFile { today: Date, next_visit: Date, spirals: List<SpiralEntry> }
 MachineFile is Json
 
 // `items` has no default, since a spiral that's wrongly taken to be empty would be overfilled.
+//
+// The four rules below repeat those of Spiral and Forecast. Breaking one there is a caller's bug,
+// and panics. Here the JSON reader tests them first, and so refuses the file and names the spiral.
 data SpiralEntry {
   name: Name,
-  capacity: Capacity,
+  capacity: FileCapacity,
   min_items: Size = 0,
   daily_sales: DailySales,
   slow_sales: DailySales? = none,
