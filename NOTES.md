@@ -28,7 +28,6 @@
 - The driver may pull from the middle of a spiral. The other items close up, and keep their order.
 - A `null` in the file is a mistake, even for an optional field.
 - A pull's reason goes by the whole refill, its top-up included.
-- The sheet has a note of how many items last until the next visit, but won't sell by their date.
 - Missed sales are counted through the whole day of the next visit.
 - One mistake anywhere in the file, even an unknown field, means that no plan is printed.
 - Control characters in a spiral's name are printed as U+FFFD.

@@ -1,8 +1,11 @@
 // These tests run the real main on a simulated machine.
 import server/scenarios { CommandResult, run_command, start_command }
-import ./files { file_with }
+import ./files { file_with, run_on }
 
 const lobby_json: [u8] = embed "../../examples/lobby.json"
+const rates_json: [u8] = embed "../../examples/rates.json"
+const minimum_json: [u8] = embed "../../examples/minimum.json"
+const readme: [u8] = embed "../../README.md"
 
 const lobby_sheet = """
   Visit on 2027-01-06. Next visit on 2027-01-13.
@@ -40,6 +43,17 @@ test "the example's plan is printed, from a file or from standard input" with sc
     expect run_command("", input: lobby()) == CommandResult { stdout: lobby_sheet }
     expect run_command("-", input: lobby()) == CommandResult { stdout: lobby_sheet }
   })
+}
+
+test "README.md shows that whole file, and its whole sheet" {
+  expect readme.contains("```json\n{lobby()}```")
+  expect readme.contains("```text\n{lobby_sheet}```")
+}
+
+test "README.md shows what's printed for the spiral in each other example" with scenarios {
+  file = each(rates_json, minimum_json).utf8() else panic("the example is text")
+  spiral_lines = run_on(file).stdout.split_text("\n\n")[1]
+  expect readme.contains("```text\n{spiral_lines}\n```")
 }
 
 test "a machine with no spirals has a sheet with none" with scenarios {

@@ -1,6 +1,8 @@
 // Worked cases for the slow and busy rates, and their notes.
+import refill/forecast { Visit }
 import server/scenarios
 import ./files { lines_for }
+import /tests/samples { day }
 
 test "items that would sell only at the daily rate are pulled" with scenarios {
   spiral = """
@@ -71,6 +73,22 @@ test "a slow rate of 0 leaves only what lasts until the next visit" with scenari
     "Front to back: 1 x 2027-01-13.",
     "Note: expected to run empty, and miss 6 sales.",
     "Note: with no allowance for slow sales, the plan would pull 0 and add 4.",
+  ]
+}
+
+test "a slow rate counts on sales at the weekend" with scenarios {
+  friday = Visit { today: day(2), next: day(9) }
+  spiral = """
+    "capacity": 12, "load_end": "back", "daily_sales": 1, "slow_sales": 0.5,
+    "items": ["2027-01-10"]
+    """
+
+  expect lines_for(spiral, friday) == [
+    "Nothing to pull or add.",
+    "Found 1, pull 0, keep 1, add 0. That leaves 1 of 12.",
+    "Front to back: 1 x 2027-01-10.",
+    "Note: 1 item must sell in time, or will expire before the next visit.",
+    "Note: expected to run empty, and miss 6 sales.",
   ]
 }
 
