@@ -122,6 +122,8 @@ pub fn plan(spiral: Spiral, stock: [Lot], forecast: Forecast, costs: Costs = Cos
   if usual.item_count() >= spiral.min_items { return usual }
 
   topped_up = top_up(usual, spiral, stock, forecast)
+
+  // What the search established for the usual plan still holds.
   proof adding_more_is_still_cheapest(usual, topped_up, spiral, stock, forecast, costs)
   proof a_top_up_leaves_no_gap_below_the_cover(usual, topped_up, spiral, stock, forecast)
   topped_up

@@ -1,11 +1,6 @@
 // Why a plan that's topped up keeps all that's good about the usual one.
 part of refill
 
-proof fn is_no_longer(added: [Date], stock: [Lot], ahead: Int, most: Int, forecast: Forecast) {
-  require is_in_stock(added, stock), forecast.all_sell(ahead, added)
-  claim if sells_at_most(stock, ahead, most, forecast) { added.size <= most }
-}
-
 // A top-up that stops for lack of stock has added at least as many as the usual plan. In front, it
 // keeps as many old items just if the kept ones are safe behind it, and so would one more.
 proof fn a_top_up_loses_nothing(
@@ -31,7 +26,6 @@ proof fn a_top_up_loses_nothing(
       == not keeps_only_safe(usual.findings, added + 1, forecast)
   }
 
-  is_no_longer(usual.added, stock, usual.kept_ahead(), added, forecast)
   if spiral.load_end == :front and before.added <= added {
     findings = usual.findings
     more_in_front_keeps_as_many(findings, items, before.added, added, items.size, forecast)
@@ -78,12 +72,5 @@ proof fn a_top_up_leaves_no_gap_below_the_cover(
 
   claim if spiral.load_end == :back {
     passes_over_none(ours.added, ours.leftover, ahead, room_to_cover, forecast)
-  }
-
-  if spiral.load_end == :back and room_to_cover > room_to_minimum {
-    is_no_longer(ours.added, stock, ahead, usual.added.size, forecast)
-    prove every lot in ours.leftover {
-      not forecast.sells_safely(ahead + ours.added.size + 1, lot.expires)
-    }
   }
 }
